@@ -1,0 +1,23 @@
+# Notes
+
+## Open questions about the spec
+- **Which gap is split when several are the widest?** The spec doesn't say. We take the last one that
+  leaves the part before it within the tolerance, or the first if none does. So evenly spaced items
+  come out as full rows, and not as one row each.
+- **May positions be fractions?** We take whole numbers only. Adding to a float rounds it, so a shift
+  could change the rows. A caller with floats scales and rounds them first.
+- **When does an item straddle?** When its extent reaches past the center of an item in another band.
+  Lines that are set close overlap a little, so overlap alone would flag a whole page.
+- **What orders items that have the very same extents?** Their values, since the input's order mustn't
+  matter. So values have to be of a type that can be compared.
+
+## Rules that must always hold
+1. Every item is in exactly one row.
+2. No row's centers spread wider than the tolerance.
+3. Items with equal centers always share a row.
+4. Shuffling the input never changes the rows.
+5. Shifting everything by the same amount never changes the rows.
+6. Rows read from top to bottom, and each reads from left to right.
+7. A row is only split when it's too tall, and then at its widest gap.
+
+Columns follow the same rules along the other axis.
