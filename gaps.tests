@@ -1,0 +1,71 @@
+fn pieces(offsets: [Distance], limit: Distance) -> List<List<Distance>> {
+  is_cut = choose_cuts(offsets, limit)
+  var found = List<List<Distance>>()
+  for at, offset in offsets {
+    if at == 0 or is_cut[at - 1] { found.push([]) }
+    found[found.size - 1].push(offset)
+  }
+
+  found
+}
+
+// The spec's rule, as it's worded, with the choice among ties that NOTES.md gives.
+fn model(offsets: [Distance], limit: Distance) -> List<List<Distance>> {
+  if offsets.is_empty() { return [] }
+  if offsets[offsets.size - 1] - offsets[0] <= limit { return [copy offsets] }
+
+  var best = 1
+  for at in 2..offsets.size {
+    gap = offsets[at] - offsets[at - 1]
+    widest = offsets[best] - offsets[best - 1]
+    if gap > widest or (gap == widest and offsets[at - 1] - offsets[0] <= limit) { best = at }
+  }
+
+  model(offsets[..best], limit) + model(offsets[best..], limit)
+}
+
+fn offsets_with_gaps(gaps: [u8]) -> List<Distance> {
+  var offsets: List<Distance> = [0]
+  for gap in gaps { offsets.push(offsets[offsets.size - 1] + gap) }
+  offsets
+}
+
+test "a list that fits isn't cut" {
+  expect pieces([], 0) == []
+  expect pieces([0], 0) == [[0]]
+  expect pieces([0, 1, 5], 5) == [[0, 1, 5]]
+}
+
+test "a list that's too wide is cut at its widest gap, and not where it passes the limit" {
+  expect pieces([0, 1, 4, 5, 6], 5) == [[0, 1], [4, 5, 6]]
+}
+
+test "a piece that's still too wide is cut again" {
+  expect pieces([0, 2, 5, 9], 4) == [[0, 2], [5], [9]]
+}
+
+test "evenly spaced offsets make full pieces" {
+  expect pieces([0, 1, 2, 3, 4, 5, 6], 2) == [[0, 1, 2], [3, 4, 5], [6]]
+}
+
+test "equal offsets stay together, even with a limit of 0" {
+  expect pieces([0, 0, 1, 1, 1], 0) == [[0, 0], [1, 1, 1]]
+}
+
+test "every list of up to seven small gaps is cut as the model cuts it" {
+  for count in 0..=7 {
+    for code in 0..1 << (2 * count) {
+      offsets = offsets_with_gaps(List.filled_by(count, at => u8((code >> (2 * at)) % 4)))
+      for limit in 0..=6 { expect pieces(offsets, limit) == model(offsets, limit) }
+    }
+  }
+}
+
+test "longer lists are cut as the model cuts them" (gaps: List<u8>, limit: u8) {
+  offsets = offsets_with_gaps(gaps)
+  expect pieces(offsets, limit) == model(offsets, limit)
+
+  // Narrow gaps tie more often.
+  crowded = offsets_with_gaps(gaps.map(gap => gap % 5))
+  expect pieces(crowded, limit % 16) == model(crowded, limit % 16)
+}
