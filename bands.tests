@@ -1,0 +1,14 @@
+test "bands are numbered from the least center, whatever order the centers come in" {
+  centers: List<Position> = [41, -9, 20, 40, -10, 20]
+  bands = Bands.new(centers, 2)
+  expect bands.count == 3
+  expect centers.map(center => bands.index_of(center)) == [2, 0, 1, 2, 0, 1]
+}
+
+test "no centers make no bands" { expect Bands.new([], 5).count == 0 }
+
+test "the farthest centers can be in one band, or in two" {
+  centers: List<Position> = [-(1 << 64), (1 << 64) - 1]
+  expect Bands.new(centers, (1 << 65) - 1).count == 1
+  expect Bands.new(centers, (1 << 65) - 2).count == 2
+}
