@@ -1,4 +1,48 @@
 // Sorts items whose positions are only roughly equal, such as the words on a scanned form, by first
 // settling them into bands.
+//
+// A comparison that treats near positions as equal contradicts itself: a may be near b, and b near
+// c, while a isn't near c. Bands don't, since each item is given exactly one.
 
 pub module
+
+import ./bands { Bands, Position }
+
+// How far apart the centers in one row or column may be.
+pub type Tolerance = Int where it >= 0
+
+// What an item covers along one axis.
+pub data Extent { start: Int, end: Int } where start <= end
+
+// A value, and where it sits. x grows to the right, and y grows downward.
+pub data Item<T> { value: T, x: Extent, y: Extent }
+
+// Returns the extent between two edges, which may come in either order.
+pub fn Extent.between(one_edge: Int, other_edge: Int) -> Extent {
+  Extent { start: min(one_edge, other_edge), end: max(one_edge, other_edge) }
+}
+
+// Twice the center, so that a center halfway between two units isn't rounded.
+fn Extent.center(self) -> Position { i128(@start) + @end }
+
+// Gathers the items into rows, from top to bottom, and orders each row from left to right.
+pub fn rows<T: Ordered + Copy>(items: [Item<T>], tolerance: Tolerance) -> List<List<Item<T>>> {
+  row_bands = settle(items.map(item => item.y), tolerance)
+  var found = List.filled(row_bands.count, List<Item<T>>())
+  for item in items { found[row_bands.index_of(item.y.center())].push(item) }
+  for edit row in found { row.sort_with(reads_before) }
+  found
+}
+
+fn settle(extents: [Extent], tolerance: Tolerance) -> Bands {
+  Bands.new(extents.map(extent => extent.center()), 2 * i128(tolerance))
+}
+
+// The order within a row. Only equal items tie, so the input's order never shows through.
+fn reads_before<T: Ordered + Copy>(a: Item<T>, b: Item<T>) -> Bool {
+  if a.x.center() != b.x.center() { return a.x.center() < b.x.center() }
+  if a.y.center() != b.y.center() { return a.y.center() < b.y.center() }
+  if a.x.start != b.x.start { return a.x.start < b.x.start }
+  if a.y.start != b.y.start { return a.y.start < b.y.start }
+  a.value < b.value
+}
