@@ -34,3 +34,12 @@ fn find_borders(offsets: [Distance], limit: Distance) -> List<Border> {
 pub fn Bands.index_of(self, center: Position) -> Size {
   @borders.partition_point(border => @origin + border.after <= center)
 }
+
+// True if `from..to` reaches past a center of some band other than this one. Ending on it isn't
+// enough.
+pub fn Bands.is_overrun(self, band: Size, from: Position, to: Position) -> Bool {
+  require band <= @borders.size
+
+  (band > 0 and from < @origin + @borders[band - 1].before)
+    or (band < @borders.size and to > @origin + @borders[band].after)
+}

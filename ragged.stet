@@ -17,6 +17,9 @@ pub data Extent { start: Int, end: Int } where start <= end
 // A value, and where it sits. x grows to the right, and y grows downward.
 pub data Item<T> { value: T, x: Extent, y: Extent }
 
+// An item in a row. It straddles rows if it reaches past the center of an item in another row.
+pub data RowEntry<T> { item: Item<T>, straddles_rows: Bool }
+
 // Returns the extent between two edges, which may come in either order.
 pub fn Extent.between(one_edge: Int, other_edge: Int) -> Extent {
   Extent { start: min(one_edge, other_edge), end: max(one_edge, other_edge) }
@@ -26,16 +29,25 @@ pub fn Extent.between(one_edge: Int, other_edge: Int) -> Extent {
 fn Extent.center(self) -> Position { i128(@start) + @end }
 
 // Gathers the items into rows, from top to bottom, and orders each row from left to right.
-pub fn rows<T: Ordered + Copy>(items: [Item<T>], tolerance: Tolerance) -> List<List<Item<T>>> {
+pub fn rows<T: Ordered + Copy>(items: [Item<T>], tolerance: Tolerance) -> List<List<RowEntry<T>>> {
   row_bands = settle(items.map(item => item.y), tolerance)
-  var found = List.filled(row_bands.count, List<Item<T>>())
-  for item in items { found[row_bands.index_of(item.y.center())].push(item) }
-  for edit row in found { row.sort_with(reads_before) }
-  found
+  var members = List.filled(row_bands.count, List<Item<T>>())
+  for item in items { members[row_bands.index_of(item.y.center())].push(item) }
+  members.map(row => read_across(row, row_bands))
+}
+
+fn read_across<T: Ordered + Copy>(row: [Item<T>], row_bands: Bands) -> List<RowEntry<T>> {
+  var ordered = copy row
+  ordered.sort_with(reads_before)
+  ordered.map(item => RowEntry { item, straddles_rows: straddles(item.y, row_bands) })
 }
 
 fn settle(extents: [Extent], tolerance: Tolerance) -> Bands {
   Bands.new(extents.map(extent => extent.center()), 2 * i128(tolerance))
+}
+
+fn straddles(extent: Extent, axis: Bands) -> Bool {
+  axis.is_overrun(axis.index_of(extent.center()), 2 * i128(extent.start), 2 * i128(extent.end))
 }
 
 // The order within a row. Only equal items tie, so the input's order never shows through.

@@ -10,5 +10,5 @@ pub fn boxed(text: Str, left: Int, right: Int, top: Int, bottom: Int) -> Item<Te
 }
 
 pub fn lines(items: [Item<Text>], tolerance: ragged.Tolerance) -> List<Text> {
-  ragged.rows(items, tolerance).map(row => row.map(item => item.value).join(" "))
+  ragged.rows(items, tolerance).map(row => row.map(entry => entry.item.value).join(" "))
 }

@@ -1,4 +1,4 @@
-import ragged { Extent }
+import ragged { Extent, Item }
 import ./helpers { boxed, lines, word }
 
 test "words at slightly different heights read as lines" {
@@ -66,3 +66,29 @@ test "any Int can be an edge or a tolerance" {
 }
 
 expect Extent.between(7, -2) == Extent { start: -2, end: 7 }
+
+fn straddlers(items: [Item<Text>], tolerance: ragged.Tolerance) -> List<Text> {
+  entries = ragged.rows(items, tolerance).flat_map(row => copy row)
+  entries.filter(entry => entry.straddles_rows).map(entry => entry.item.value)
+}
+
+test "a tall item stays in the row of its center, and is flagged" {
+  items = [word("a", 0, 0), word("b", 0, 20), word("c", 0, 40), boxed("stamp", 50, 90, -3, 45)]
+  expect lines(items, 2) == ["a", "b stamp", "c"]
+  expect straddlers(items, 2) == ["stamp"]
+}
+
+test "lines that overlap a little aren't flagged" {
+  expect straddlers([word("a", 0, 0), word("b", 0, 8)], 2) == []
+}
+
+test "an item has to pass the nearest center of the next row, and not just touch it" {
+  others = [word("a", 0, 0), word("b", 30, 2), word("c", 0, 40), word("d", 30, 42)]
+  expect straddlers(others + [boxed("e", 0, 1, 2, 40)], 2) == []
+  expect straddlers(others + [boxed("e", 0, 1, 1, 39)], 2) == ["e"]
+  expect straddlers(others + [boxed("e", 0, 1, 3, 41)], 2) == ["e"]
+}
+
+test "nothing straddles when there's only one row" {
+  expect straddlers([word("a", 0, 0), boxed("tall", 0, 1, -900, 902)], 2) == []
+}
