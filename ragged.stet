@@ -20,6 +20,20 @@ pub data Item<T> { value: T, x: Extent, y: Extent }
 // An item in a row. It straddles rows if it reaches past the center of an item in another row.
 pub data RowEntry<T> { item: Item<T>, straddles_rows: Bool }
 
+// An item in a grid. It straddles columns if it reaches past the center of an item in another
+// column, and it shares a cell if another item has both its row and its column.
+pub data GridEntry<T> {
+  item: Item<T>,
+  column: Size,
+  straddles_rows: Bool,
+  straddles_columns: Bool,
+  shares_cell: Bool,
+}
+
+// Rows whose entries know their columns. Empty cells aren't stored, since scattered items would
+// make about as many rows and as many columns as there are items.
+pub type Grid<T> { pub readonly rows: List<List<GridEntry<T>>>, pub readonly column_count: Size }
+
 // Returns the extent between two edges, which may come in either order.
 pub fn Extent.between(one_edge: Int, other_edge: Int) -> Extent {
   Extent { start: min(one_edge, other_edge), end: max(one_edge, other_edge) }
@@ -40,6 +54,38 @@ fn read_across<T: Ordered + Copy>(row: [Item<T>], row_bands: Bands) -> List<RowE
   var ordered = copy row
   ordered.sort_with(reads_before)
   ordered.map(item => RowEntry { item, straddles_rows: straddles(item.y, row_bands) })
+}
+
+// Makes the same rows as `rows` does, and bands the items into columns too, from left to right.
+pub fn grid<T: Ordered + Copy>(
+  items: [Item<T>],
+  row_tolerance: Tolerance,
+  column_tolerance: Tolerance,
+) -> Grid<T> {
+  column_bands = settle(items.map(item => item.x), column_tolerance)
+  Grid {
+    rows: rows(items, row_tolerance).map(row => add_columns(row, column_bands)),
+    column_count: column_bands.count,
+  }
+}
+
+fn add_columns<T: Copy>(row: [RowEntry<T>], column_bands: Bands) -> List<GridEntry<T>> {
+  columns = row.map(entry => column_bands.index_of(entry.item.x.center()))
+  List.filled_by(row.size, at => GridEntry {
+    item: row[at].item,
+    column: columns[at],
+    straddles_rows: row[at].straddles_rows,
+    straddles_columns: straddles(row[at].item.x, column_bands),
+    // The row is in order, so the items of one cell are next to each other.
+    shares_cell: columns.get(at - 1) == columns[at] or columns.get(at + 1) == columns[at],
+  })
+}
+
+// Returns the entries in one cell, from left to right. A cell outside the grid has none.
+pub fn Grid.cell(self, row: Int, column: Int) -> [GridEntry<T>] {
+  entries = @rows.get(row) else return []
+  first = entries.partition_point(entry => entry.column < column)
+  entries[first..entries.partition_point(entry => entry.column <= column)]
 }
 
 fn settle(extents: [Extent], tolerance: Tolerance) -> Bands {
