@@ -1,5 +1,7 @@
 // Settles the centers along one axis into numbered bands. Rows and columns are both made this way.
 
+part proofs/bands
+
 import ./gaps { Distance }
 
 // A place on an axis, in half units, so that a center is always a whole number.
@@ -10,18 +12,82 @@ type Border { before: Distance, after: Distance }
 
 // Borders are measured from the least center, so they can't depend on where the items sit.
 pub type Bands { origin: Position, borders: List<Border>, pub readonly count: Size }
+  claim are_in_order(@borders)
+
+spec fn are_in_order(borders: [Border]) -> Bool {
+  every at, border in borders {
+    border.before < border.after
+      and every earlier in 0..at { borders[earlier].after <= border.before }
+  }
+}
 
 // The centers may be in any order, and may repeat.
 pub fn Bands.new(centers: [Position], limit: Distance) -> Bands {
+  // Each center has a band, and each band has a center.
+  claim every center in centers { result.index_of(center) < result.count }
+  claim every band in 0..result.count {
+    any center in centers { result.index_of(center) == band }
+  }
+
+  claim every a in centers {
+    every b in centers {
+      if result.index_of(a) == result.index_of(b) { a - b <= limit }
+    }
+  }
+
+  claim result.has_borders_between(centers)
+
   sorted = centers.sorted()
   origin = sorted.first() else return Bands { origin: 0, borders: [], count: 0 }
   borders = find_borders(sorted.map(center => Distance(center - origin)), limit)
-  Bands { origin, borders, count: borders.size + 1 }
+  bands = Bands { origin, borders, count: borders.size + 1 }
+  prove bands.has_borders_between(centers)
+  prove every band in 0..bands.count {
+    any center in centers { bands.index_of(center) == band }
+  } by {
+    prove centers.has(origin) and bands.index_of(origin) == 0
+    band_has_center(bands, centers, band)
+  }
+
+  bands
+}
+
+// True if each border runs from one of the centers to the next.
+pub spec fn Bands.has_borders_between(self, centers: [Position]) -> Bool {
+  every border in @borders {
+    (any center in centers { center == @origin + border.before })
+      and (any center in centers { center == @origin + border.after })
+      and every center in centers { not (border.before < center - @origin < border.after) }
+  }
 }
 
 fn find_borders(offsets: [Distance], limit: Distance) -> List<Border> {
+  proved require offsets.is_sorted()
+
+  claim are_in_order(result)
+  claim every border in result { is_deserved(border, offsets, limit) }
+  claim every a in offsets {
+    every b in offsets {
+      if b - a > limit {
+        any border in result { a < border.after <= b }
+      }
+    }
+  }
+
+  cuts = gaps.choose_cuts(offsets, limit)
   var borders = List<Border>()
-  for gap, is_cut in gaps.choose_cuts(offsets, limit) {
+  for gap, is_cut in cuts {
+    invariant are_in_order(borders)
+    invariant every border in borders { border.after <= offsets[gap] }
+    invariant every border in borders { is_deserved(border, offsets, limit) }
+    invariant every done in 0..gap {
+      if cuts[done] {
+        any border in borders {
+          border.before == offsets[done] and border.after == offsets[done + 1]
+        }
+      }
+    }
+
     if is_cut {
       borders.push(Border { before: offsets[gap], after: offsets[gap + 1] })
     }
@@ -30,13 +96,23 @@ fn find_borders(offsets: [Distance], limit: Distance) -> List<Border> {
   borders
 }
 
+spec fn is_deserved(border: Border, offsets: [Distance], limit: Int) -> Bool {
+  any gap in 0..offsets.size - 1 {
+    border.before == offsets[gap]
+      and border.after == offsets[gap + 1]
+      and gaps.deserves_cut(offsets, limit, gap)
+  }
+}
+
 // Returns the band of one of the centers that these bands were made from.
 pub fn Bands.index_of(self, center: Position) -> Size {
+  claim result <= @borders.size
+  claim every at, border in @borders { (at < result) == (@origin + border.after <= center) }
+
   @borders.partition_point(border => @origin + border.after <= center)
 }
 
-// True if `from..to` reaches past a center of some band other than this one. Ending on it isn't
-// enough.
+// True if `from..to` reaches past a center of some other band. Ending on one isn't enough.
 pub fn Bands.is_overrun(self, band: Size, from: Position, to: Position) -> Bool {
   require band <= @borders.size
 

@@ -1,0 +1,186 @@
+// What holds of any bands, in the forms that the proofs about rows and columns need.
+
+part of bands
+
+proof fn band_has_center(bands: Bands, centers: [Position], band: Int) {
+  require bands.has_borders_between(centers), 0 <= band <= bands.borders.size
+  require any center in centers { bands.index_of(center) == 0 }
+
+  claim any center in centers { bands.index_of(center) == band }
+
+  if band > 0
+      and centers.first_where(c => c == bands.origin + bands.borders[band - 1].after)
+        is some(first) {
+    prove bands.index_of(first) == band
+  }
+}
+
+pub proof fn keeps_order(bands: Bands, a: Position, b: Position) {
+  claim if a <= b { bands.index_of(a) <= bands.index_of(b) }
+}
+
+pub proof fn overrun_is_exact(
+  bands: Bands,
+  centers: [Position],
+  from: Position,
+  own: Position,
+  to: Position,
+) {
+  require bands.has_borders_between(centers), centers.has(own), from <= own <= to
+
+  claim bands.is_overrun(bands.index_of(own), from, to) == any other in centers {
+    bands.index_of(other) != bands.index_of(own) and from < other < to
+  }
+}
+
+pub proof fn ignores_order(centers: [Position], shuffled: [Position], limit: Distance) {
+  require is_permutation(shuffled, centers)
+
+  claim identical(Bands.new(shuffled, limit), Bands.new(centers, limit))
+
+  prove identical(shuffled.sorted(), centers.sorted())
+}
+
+pub proof fn follows_shift(centers: [Position], moved: [Position], shift: i128, limit: Distance) {
+  require moved.size == centers.size, every at, center in centers { moved[at] == center + shift }
+
+  claim Bands.new(moved, limit).count == Bands.new(centers, limit).count
+  claim every at, center in centers {
+    Bands.new(moved, limit).index_of(moved[at]) == Bands.new(centers, limit).index_of(center)
+  }
+
+  sorting_follows_shift(centers, moved, shift)
+  if centers.size > 0 {
+    sorted = centers.sorted()
+    sorted_moved = moved.sorted()
+    prove identical(
+      sorted_moved.map(center => Distance(center - sorted_moved[0])),
+      sorted.map(center => Distance(center - sorted[0])),
+    )
+    prove identical(Bands.new(moved, limit).borders, Bands.new(centers, limit).borders)
+    prove Bands.new(moved, limit).origin == Bands.new(centers, limit).origin + shift
+    prove every at, center in centers {
+      Bands.new(moved, limit).index_of(moved[at]) == Bands.new(centers, limit).index_of(center)
+    } by {
+      index_follows_shift(Bands.new(centers, limit), Bands.new(moved, limit), center, moved[at])
+    }
+  }
+}
+
+proof fn index_follows_shift(bands: Bands, moved: Bands, center: Position, moved_center: Position) {
+  require identical(moved.borders, bands.borders),
+    moved_center - moved.origin == center - bands.origin
+
+  claim moved.index_of(moved_center) == bands.index_of(center)
+}
+
+proof fn sorting_follows_shift(centers: [Position], moved: [Position], shift: i128) {
+  require moved.size == centers.size, every at, center in centers { moved[at] == center + shift }
+
+  claim every at in 0..centers.size { moved.sorted()[at] == centers.sorted()[at] + shift }
+
+  permutation_map(centers.sorted(), centers, center => center + shift)
+  permutation_map(moved.sorted(), moved, center => center + 0)
+  left = moved.sorted().map(center => center + 0)
+  right = centers.sorted().map(center => center + shift)
+  prove identical(moved.map(center => center + 0), centers.map(center => center + shift))
+  prove is_permutation(left, right)
+  permutation_sorted(left, right, (a, b) => a < b)
+  prove identical(left, right)
+}
+
+// True if no center outside `low..=high` comes within the margin of it.
+pub spec fn stands_apart(centers: [Position], low: Int, high: Int, margin: Int) -> Bool {
+  every center in centers {
+    low <= center <= high or center < low - margin or center > high + margin
+  }
+}
+
+// A group that fits the limit isn't split at a gap that's within the clear margin around it.
+pub proof fn keeps_group(
+  centers: [Position],
+  limit: Distance,
+  low: Position,
+  high: Position,
+  margin: Distance,
+  a: Position,
+  b: Position,
+) {
+  require high - low <= limit, stands_apart(centers, low, high, margin)
+  require centers.has(a), centers.has(b), low <= a <= b <= high, b - a <= margin
+
+  claim Bands.new(centers, limit).index_of(a) == Bands.new(centers, limit).index_of(b)
+
+  bands = Bands.new(centers, limit)
+  sorted = centers.sorted()
+  origin = sorted[0]
+  offsets = sorted.map(center => Distance(center - origin))
+  prove bands.origin == origin and identical(bands.borders, find_borders(offsets, limit))
+  keeps_order(bands, a, b)
+  if bands.index_of(a) < bands.index_of(b) {
+    border = bands.borders[bands.index_of(a)]
+    prove a <= origin + border.before and origin + border.after <= b
+    prove every offset in offsets {
+      low - origin <= offset <= high - origin
+        or offset < low - origin - margin
+        or offset > high - origin + margin
+    }
+
+    prove is_deserved(border, offsets, limit)
+    prove every gap in 0..offsets.size - 1 {
+      if border.before == offsets[gap] and border.after == offsets[gap + 1] {
+        not gaps.deserves_cut(offsets, limit, gap)
+      }
+    } by {
+      spares_group(offsets, limit, low - origin, high - origin, margin, gap)
+    }
+  }
+}
+
+proof fn spares_group(offsets: [Distance], limit: Int, low: Int, high: Int, margin: Int, gap: Int) {
+  require high - low <= limit, 0 <= gap < offsets.size - 1
+  require every offset in offsets {
+    low <= offset <= high or offset < low - margin or offset > high + margin
+  }
+
+  require low <= offsets[gap] <= offsets[gap + 1] <= high, offsets[gap + 1] - offsets[gap] <= margin
+
+  claim not gaps.deserves_cut(offsets, limit, gap)
+
+  prove every first in 0..offsets.size {
+    every last in 0..offsets.size {
+      if gaps.is_widest(offsets, gap, first, last) { offsets[last] - offsets[first] <= limit }
+    }
+  } by {
+    stays_in_group(offsets, low, high, margin, first, gap, last)
+  }
+}
+
+// A stretch whose gaps are within the margin can't step out of the group.
+proof fn stays_in_group(
+  offsets: [Distance],
+  low: Int,
+  high: Int,
+  margin: Int,
+  first: Int,
+  inside: Int,
+  last: Int,
+) {
+  require 0 <= first <= inside <= last < offsets.size, low <= offsets[inside] <= high
+  require every offset in offsets {
+    low <= offset <= high or offset < low - margin or offset > high + margin
+  }
+
+  require every gap in first..last { offsets[gap + 1] - offsets[gap] <= margin }
+  decreases last - first
+
+  claim low <= offsets[first] and offsets[last] <= high
+
+  if first < inside {
+    stays_in_group(offsets, low, high, margin, first + 1, inside, last)
+  }
+
+  if inside < last {
+    stays_in_group(offsets, low, high, margin, first, inside, last - 1)
+  }
+}
