@@ -6,6 +6,8 @@
 
 pub module
 
+part proofs/ragged
+
 import ./bands { Bands, Position }
 
 // How far apart the centers in one row or column may be.
@@ -44,14 +46,71 @@ fn Extent.center(self) -> Position { i128(@start) + @end }
 
 // Gathers the items into rows, from top to bottom, and orders each row from left to right.
 pub fn rows<T: Ordered + Copy>(items: [Item<T>], tolerance: Tolerance) -> List<List<RowEntry<T>>> {
+  // Each item comes back exactly once.
+  claim is_permutation(result.flat_map(row => items_of(row)), items)
+  claim every row in result { not row.is_empty() }
+
+  claim every row in result {
+    every a in row {
+      every b in row {
+        twice_center(a.item.y) - twice_center(b.item.y) <= 2 * tolerance
+      }
+    }
+  }
+
+  // A row's centers are all above those of the rows after it, so equal centers share a row.
+  claim every lower in 0..result.size {
+    every upper in 0..lower {
+      every a in result[upper] {
+        every b in result[lower] { twice_center(a.item.y) < twice_center(b.item.y) }
+      }
+    }
+  }
+
+  claim every row in result { reads_left_to_right(row) }
+
+  claim every number, row in result {
+    every entry in row {
+      entry.straddles_rows == any other in 0..result.size {
+        other != number and result[other].any(b => reaches_past(entry.item.y, b.item.y))
+      }
+    }
+  }
+
+  claim result.size == settle(items.map(item => item.y), tolerance).count
+  claim every number, row in result {
+    is_row(row, items, settle(items.map(item => item.y), tolerance), number)
+  }
+
   row_bands = settle(items.map(item => item.y), tolerance)
   var members = List.filled(row_bands.count, List<Item<T>>())
-  for item in items { members[row_bands.index_of(item.y.center())].push(item) }
-  members.map(row => read_across(row, row_bands))
+  for at, item in items {
+    invariant members.size == row_bands.count
+    invariant every number, row in members {
+      identical(row, in_band(items[..at], row_bands, number))
+    }
+
+    members[row_bands.index_of(item.y.center())].push(item)
+  }
+
+  found = members.map(row => read_across(row, row_bands))
+  prove every number, row in found { is_row(row, items, row_bands, number) }
+  proof none_is_lost(found, items, row_bands)
+  proof rows_follow_bands(found, items, row_bands)
+  proof rows_are_filled(found, items, row_bands)
+  proof rows_fit(found, items, row_bands, tolerance)
+  proof rows_descend(found, row_bands)
+  proof flags_are_exact(found, items, row_bands)
+  found
 }
 
 fn read_across<T: Ordered + Copy>(row: [Item<T>], row_bands: Bands) -> List<RowEntry<T>> {
+  claim is_permutation(items_of(result), row)
+  claim items_of(result).sorted(reads_before)
+  claim every entry in result { entry.straddles_rows == straddles(entry.item.y, row_bands) }
+
   var ordered = copy row
+  proof order_is_valid(row)
   ordered.sort_with(reads_before)
   ordered.map(item => RowEntry { item, straddles_rows: straddles(item.y, row_bands) })
 }
@@ -103,4 +162,23 @@ fn reads_before<T: Ordered + Copy>(a: Item<T>, b: Item<T>) -> Bool {
   if a.x.start != b.x.start { return a.x.start < b.x.start }
   if a.y.start != b.y.start { return a.y.start < b.y.start }
   a.value < b.value
+}
+
+// The terms that the claims use.
+
+spec fn twice_center(extent: Extent) -> Int { extent.start + extent.end }
+
+// True if an extent has the center of another strictly inside it.
+spec fn reaches_past(extent: Extent, other: Extent) -> Bool {
+  2 * extent.start < twice_center(other) < 2 * extent.end
+}
+
+spec fn items_of<T: Copy>(row: [RowEntry<T>]) -> List<Item<T>> { row.map(entry => entry.item) }
+
+spec fn reads_left_to_right<T: Copy>(row: [RowEntry<T>]) -> Bool {
+  every right in 0..row.size {
+    every left in 0..right {
+      twice_center(row[left].item.x) <= twice_center(row[right].item.x)
+    }
+  }
 }
