@@ -6,9 +6,10 @@
 
 pub module
 
-part proofs/ragged
+part laws, proofs/ragged, proofs/laws
 
 import ./bands { Bands, Position }
+import ./gaps { Distance }
 
 // How far apart the centers in one row or column may be.
 pub type Tolerance = Int where it >= 0
@@ -77,10 +78,10 @@ pub fn rows<T: Ordered + Copy>(items: [Item<T>], tolerance: Tolerance) -> List<L
     }
   }
 
-  claim result.size == settle(items.map(item => item.y), tolerance).count
-  claim every number, row in result {
-    is_row(row, items, settle(items.map(item => item.y), tolerance), number)
-  }
+  // The rules in laws.stet follow from this one.
+  spec axis = settle(items.map(item => item.y), tolerance)
+  claim settle(items.map(item => item.y), tolerance) returns _
+  claim result.size == axis.count and are_rows(result, items, axis)
 
   row_bands = settle(items.map(item => item.y), tolerance)
   var members = List.filled(row_bands.count, List<Item<T>>())

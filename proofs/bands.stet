@@ -41,12 +41,20 @@ pub proof fn ignores_order(centers: [Position], shuffled: [Position], limit: Dis
   prove identical(shuffled.sorted(), centers.sorted())
 }
 
+pub spec fn Bands.is_shifted_to(self, moved: Bands, shift: Int) -> Bool {
+  identical(moved.borders, @borders) and moved.origin == @origin + shift
+}
+
 pub proof fn follows_shift(centers: [Position], moved: [Position], shift: i128, limit: Distance) {
   require moved.size == centers.size, every at, center in centers { moved[at] == center + shift }
 
   claim Bands.new(moved, limit).count == Bands.new(centers, limit).count
   claim every at, center in centers {
     Bands.new(moved, limit).index_of(moved[at]) == Bands.new(centers, limit).index_of(center)
+  }
+
+  claim if centers.size > 0 {
+    Bands.new(centers, limit).is_shifted_to(Bands.new(moved, limit), shift)
   }
 
   sorting_follows_shift(centers, moved, shift)
