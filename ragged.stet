@@ -6,7 +6,7 @@
 
 pub module
 
-part laws, proofs/ragged, proofs/laws
+part laws, proofs/ragged, proofs/grid, proofs/laws
 
 import ./bands { Bands, Position }
 import ./gaps { Distance }
@@ -36,6 +36,7 @@ pub data GridEntry<T> {
 // Rows whose entries know their columns. Empty cells aren't stored, since scattered items would
 // make about as many rows and as many columns as there are items.
 pub type Grid<T> { pub readonly rows: List<List<GridEntry<T>>>, pub readonly column_count: Size }
+  claim every row in @rows { columns_ascend(row) }
 
 // Returns the extent between two edges, which may come in either order.
 pub fn Extent.between(one_edge: Int, other_edge: Int) -> Extent {
@@ -122,15 +123,50 @@ pub fn grid<T: Ordered + Copy>(
   row_tolerance: Tolerance,
   column_tolerance: Tolerance,
 ) -> Grid<T> {
-  column_bands = settle(items.map(item => item.x), column_tolerance)
-  Grid {
-    rows: rows(items, row_tolerance).map(row => add_columns(row, column_bands)),
-    column_count: column_bands.count,
+  spec plain = rows(items, row_tolerance)
+
+  claim result.rows.size == plain.size
+    and every number, row in result.rows { has_same_items(row, plain[number]) }
+  claim every row in result.rows { flags_shared_cells(row) }
+  claim every row in result.rows {
+    every entry in row { entry.column < result.column_count }
   }
+
+  claim every row in result.rows {
+    every other in result.rows { line_up(row, other, column_tolerance) }
+  }
+
+  column_bands = settle(items.map(item => item.x), column_tolerance)
+  found = rows(items, row_tolerance)
+  proof entries_are_items(found, items)
+  gridded = found.map(row => add_columns(row, column_bands))
+  prove every row in gridded { has_columns(row, items, column_bands) } by {
+    prove any plain_row in found { has_same_items(row, plain_row) }
+  }
+
+  prove every row in gridded {
+    every other in gridded { line_up(row, other, column_tolerance) }
+  } by {
+    rows_line_up(row, other, items, column_bands, column_tolerance)
+  }
+
+  Grid { rows: gridded, column_count: column_bands.count }
 }
 
 fn add_columns<T: Copy>(row: [RowEntry<T>], column_bands: Bands) -> List<GridEntry<T>> {
+  claim has_same_items(result, row)
+  claim every entry in result { entry.column == column_bands.index_of(entry.item.x.center()) }
+  claim if reads_left_to_right(row) { columns_ascend(result) and flags_shared_cells(result) }
+
   columns = row.map(entry => column_bands.index_of(entry.item.x.center()))
+  prove if reads_left_to_right(row) {
+    every right in 0..row.size {
+      every left in 0..right { columns[left] <= columns[right] }
+    }
+  } by {
+    columns_follow_centers(row, column_bands)
+  }
+
   List.filled_by(row.size, at => GridEntry {
     item: row[at].item,
     column: columns[at],
@@ -143,6 +179,11 @@ fn add_columns<T: Copy>(row: [RowEntry<T>], column_bands: Bands) -> List<GridEnt
 
 // Returns the entries in one cell, from left to right. A cell outside the grid has none.
 pub fn Grid.cell(self, row: Int, column: Int) -> [GridEntry<T>] {
+  claim identical(
+    result,
+    if 0 <= row < @rows.size { @rows[row].filter(entry => entry.column == column) } else { [] },
+  )
+
   entries = @rows.get(row) else return []
   first = entries.partition_point(entry => entry.column < column)
   entries[first..entries.partition_point(entry => entry.column <= column)]
@@ -180,6 +221,35 @@ spec fn reads_left_to_right<T: Copy>(row: [RowEntry<T>]) -> Bool {
   every right in 0..row.size {
     every left in 0..right {
       twice_center(row[left].item.x) <= twice_center(row[right].item.x)
+    }
+  }
+}
+
+spec fn has_same_items<T: Copy>(row: [GridEntry<T>], plain: [RowEntry<T>]) -> Bool {
+  row.size == plain.size and every at, entry in row {
+    identical(entry.item, plain[at].item) and entry.straddles_rows == plain[at].straddles_rows
+  }
+}
+
+spec fn columns_ascend<T>(row: [GridEntry<T>]) -> Bool {
+  every right in 0..row.size {
+    every left in 0..right { row[left].column <= row[right].column }
+  }
+}
+
+spec fn flags_shared_cells<T: Copy>(row: [GridEntry<T>]) -> Bool {
+  every at, entry in row {
+    entry.shares_cell
+      == any other in 0..row.size { other != at and row[other].column == entry.column }
+  }
+}
+
+// True if, across two rows, each column fits the tolerance and is left of the columns after it.
+spec fn line_up<T: Copy>(row: [GridEntry<T>], other: [GridEntry<T>], tolerance: Int) -> Bool {
+  every a in row {
+    every b in other {
+      distance = twice_center(b.item.x) - twice_center(a.item.x)
+      (a.column != b.column or distance <= 2 * tolerance) and (a.column >= b.column or distance > 0)
     }
   }
 }
