@@ -48,6 +48,9 @@ fn Extent.center(self) -> Position { i128(@start) + @end }
 
 // Gathers the items into rows, from top to bottom, and orders each row from left to right.
 pub fn rows<T: Ordered + Copy>(items: [Item<T>], tolerance: Tolerance) -> List<List<RowEntry<T>>> {
+  claim never panics
+  claim terminates
+
   // Each item comes back exactly once.
   claim is_permutation(result.flat_map(row => items_of(row)), items)
   claim every row in result { not row.is_empty() }
@@ -125,6 +128,8 @@ pub fn grid<T: Ordered + Copy>(
 ) -> Grid<T> {
   spec plain = rows(items, row_tolerance)
 
+  claim never panics
+  claim terminates
   claim result.rows.size == plain.size
     and every number, row in result.rows { has_same_items(row, plain[number]) }
   claim every row in result.rows { flags_shared_cells(row) }
@@ -179,6 +184,7 @@ fn add_columns<T: Copy>(row: [RowEntry<T>], column_bands: Bands) -> List<GridEnt
 
 // Returns the entries in one cell, from left to right. A cell outside the grid has none.
 pub fn Grid.cell(self, row: Int, column: Int) -> [GridEntry<T>] {
+  claim never panics
   claim identical(
     result,
     if 0 <= row < @rows.size { @rows[row].filter(entry => entry.column == column) } else { [] },
