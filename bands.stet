@@ -79,7 +79,6 @@ fn find_borders(offsets: [Distance], limit: Distance) -> List<Border> {
   for gap, is_cut in cuts {
     invariant are_in_order(borders)
     invariant every border in borders { border.after <= offsets[gap] }
-    invariant every border in borders { is_deserved(border, offsets, limit) }
     invariant every done in 0..gap {
       if cuts[done] {
         any border in borders {

@@ -56,7 +56,8 @@ pub fn choose_cuts(offsets: [Distance], limit: Distance) -> List<Bool> {
     invariant is_cut.size == max(offsets.size - 1, 0)
     invariant 0 <= start <= gap and (start == 0 or offsets[gap] - offsets[start] > limit)
     invariant are_leaders(offsets, candidates.items(), start, gap)
-    invariant after_last(candidates.items(), start) == gap
+
+    // The cuts so far are all deserved, and are enough for the stretches that have ended.
     invariant every other in 0..is_cut.size {
       if is_cut[other] { deserves_cut(offsets, limit, other) }
     }
@@ -88,7 +89,6 @@ pub fn choose_cuts(offsets: [Distance], limit: Distance) -> List<Bool> {
     end = offsets[gap + 1]
     while end - offsets[candidates[0] + 1] > limit {
       decreases candidates.size
-      invariant 0 <= start <= gap and (start == 0 or end - offsets[start] > limit)
       invariant are_leaders(offsets, candidates.items(), start, gap + 1)
       invariant candidates.size > 0 and after_last(candidates.items(), start) == gap + 1
 

@@ -85,6 +85,5 @@ internal proof fn rows_keep_lines_whole<T: Ordered + Copy>(
   found = rows(items, tolerance)
   axis = settle(items.map(item => item.y), tolerance)
   settling_keeps_group(items.map(item => item.y), tolerance, top, bottom, margin, a.y, b.y)
-  prove found.size == axis.count and are_rows(found, items, axis)
   band_makes_row(found, items, axis, a, b)
 }

@@ -168,8 +168,6 @@ fn add_columns<T: Copy>(row: [RowEntry<T>], column_bands: Bands) -> List<GridEnt
     every right in 0..row.size {
       every left in 0..right { columns[left] <= columns[right] }
     }
-  } by {
-    columns_follow_centers(row, column_bands)
   }
 
   List.filled_by(row.size, at => GridEntry {

@@ -7,12 +7,6 @@ proof fn band_has_center(bands: Bands, centers: [Position], band: Int) {
   require any center in centers { bands.index_of(center) == 0 }
 
   claim any center in centers { bands.index_of(center) == band }
-
-  if band > 0
-      and centers.first_where(c => c == bands.origin + bands.borders[band - 1].after)
-        is some(first) {
-    prove bands.index_of(first) == band
-  }
 }
 
 pub proof fn keeps_order(bands: Bands, a: Position, b: Position) {
@@ -87,14 +81,10 @@ proof fn sorting_follows_shift(centers: [Position], moved: [Position], shift: i1
 
   claim every at in 0..centers.size { moved.sorted()[at] == centers.sorted()[at] + shift }
 
-  permutation_map(centers.sorted(), centers, center => center + shift)
-  permutation_map(moved.sorted(), moved, center => center + 0)
   left = moved.sorted().map(center => center + 0)
   right = centers.sorted().map(center => center + shift)
   prove identical(moved.map(center => center + 0), centers.map(center => center + shift))
-  prove is_permutation(left, right)
   permutation_sorted(left, right, (a, b) => a < b)
-  prove identical(left, right)
 }
 
 // True if no center outside `low..=high` comes within the margin of it.

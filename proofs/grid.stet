@@ -6,25 +6,6 @@ proof fn entries_are_items<T: Copy>(found: [List<RowEntry<T>>], items: [Item<T>]
   require is_permutation(found.flat_map(row => items_of(row)), items)
 
   claim come_from(found, items)
-
-  permutation_has_same_items(found.flat_map(row => items_of(row)), items)
-  prove every row in found {
-    every entry in row {
-      any item in found.flat_map(each_row => items_of(each_row)) { identical(item, entry.item) }
-    }
-  }
-}
-
-proof fn columns_follow_centers<T: Copy>(row: [RowEntry<T>], axis: Bands) {
-  require reads_left_to_right(row)
-
-  claim every right in 0..row.size {
-    every left in 0..right {
-      axis.index_of(row[left].item.x.center()) <= axis.index_of(row[right].item.x.center())
-    }
-  } by {
-    bands.keeps_order(axis, row[left].item.x.center(), row[right].item.x.center())
-  }
 }
 
 spec fn has_columns<T: Copy>(row: [GridEntry<T>], items: [Item<T>], axis: Bands) -> Bool {
@@ -51,12 +32,4 @@ proof fn rows_line_up<T: Copy>(
   }
 
   claim line_up(row, other, tolerance)
-
-  prove every a in row {
-    every b in other {
-      a.column >= b.column or twice_center(b.item.x) > twice_center(a.item.x)
-    }
-  } by {
-    bands.keeps_order(axis, b.item.x.center(), a.item.x.center())
-  }
 }

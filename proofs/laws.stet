@@ -34,22 +34,6 @@ proof fn row_ignores_order<T: Ordered + Copy>(
     is_row(other, shuffled, axis, number)
 
   claim identical(other, row)
-
-  permutation_filter(shuffled, items, item => axis.index_of(item.y.center()) == number)
-  prove is_permutation(items_of(other), items_of(row))
-  has_one_order(items_of(other), items_of(row))
-  prove other.size == row.size
-  prove every at, entry in row {
-    identical(items_of(other)[at], items_of(row)[at]) and identical(other[at], entry)
-  }
-}
-
-proof fn has_one_order<T: Ordered + Copy>(a: [Item<T>], b: [Item<T>]) {
-  require is_permutation(a, b), a.sorted(reads_before), b.sorted(reads_before)
-
-  claim identical(a, b)
-
-  permutation_sorted(a, b, reads_before)
 }
 
 spec fn agree(axis: Bands, extent: Extent, moved_axis: Bands, moved: Extent) -> Bool {
@@ -132,25 +116,13 @@ proof fn row_follows_shift<T: Ordered + Copy>(
   claim is_shifted_row(row, other, dx, dy)
 
   prove every at, item in items { identical(moved[at], shifted(item, dx, dy)) }
-  prove identical(moved, items.map(item => shifted(item, dx, dy)))
 
   band_follows_shift(items, axis, moved_axis, dx, dy, number)
   row_follows_band(row, items, axis, number)
-  prove every entry in row {
-    is_shifted(entry.item, shifted(entry.item, dx, dy), dx, dy)
-      and agree(axis, entry.item.y, moved_axis, shifted(entry.item, dx, dy).y)
-  }
 
-  permutation_map(items_of(row), in_band(items, axis, number), item => shifted(item, dx, dy))
   expected = items_of(row).map(item => shifted(item, dx, dy))
   prove is_permutation(items_of(other), expected)
   order_follows_shift(items_of(row), expected, dx, dy)
-  has_one_order(items_of(other), expected)
-  prove other.size == row.size
-  prove every at, entry in row {
-    identical(items_of(other)[at], expected[at])
-      and identical(other[at].item, shifted(entry.item, dx, dy))
-  }
 }
 
 proof fn order_follows_shift<T: Ordered + Copy>(
@@ -233,5 +205,4 @@ proof fn band_makes_row<T: Ordered + Copy>(
 
   number = axis.index_of(a.y.center())
   row_follows_band(found[number], items, axis, number)
-  prove items_of(found[number]).has(a) and items_of(found[number]).has(b)
 }

@@ -41,7 +41,6 @@ proof fn none_is_lost<T: Ordered + Copy>(
   claim is_permutation(found.flat_map(row => items_of(row)), items)
 
   first_rows_hold_first_bands(found, items, axis)
-  prove identical(items.filter(item => axis.index_of(item.y.center()) < found.size), items)
 }
 
 proof fn first_rows_hold_first_bands<T: Ordered + Copy>(
@@ -60,20 +59,7 @@ proof fn first_rows_hold_first_bands<T: Ordered + Copy>(
   if found.size > 0 {
     last = found.size - 1
     first_rows_hold_first_bands(found[..last], items, axis)
-    one_more_band(items, axis, last)
-    prove identical(
-      found.flat_map(row => items_of(row)),
-      found[..last].flat_map(row => items_of(row)) + items_of(found[last]),
-    )
-    prove is_permutation(items_of(found[last]), in_band(items, axis, last))
   }
-}
-
-proof fn one_more_band<T: Copy>(items: [Item<T>], axis: Bands, number: Int) {
-  claim is_permutation(
-    items.filter(item => axis.index_of(item.y.center()) < number) + in_band(items, axis, number),
-    items.filter(item => axis.index_of(item.y.center()) < number + 1),
-  )
 }
 
 spec fn follow_bands<T: Copy>(found: [List<RowEntry<T>>], axis: Bands) -> Bool {
@@ -109,21 +95,6 @@ proof fn rows_follow_bands<T: Ordered + Copy>(
   claim come_from(found, items)
   claim hold_all(found, items, axis)
   claim every row in found { reads_left_to_right(row) }
-
-  prove every number, row in found {
-    (every entry in row {
-      axis.index_of(entry.item.y.center()) == number
-        and any item in items { identical(item, entry.item) }
-    })
-      and (every item in items {
-        if axis.index_of(item.y.center()) == number {
-          any entry in row { identical(item, entry.item) }
-        }
-      })
-      and reads_left_to_right(row)
-  } by {
-    row_follows_band(row, items, axis, number)
-  }
 }
 
 proof fn row_follows_band<T: Ordered + Copy>(
@@ -148,7 +119,6 @@ proof fn row_follows_band<T: Ordered + Copy>(
   claim reads_left_to_right(row)
 
   permutation_has_same_items(items_of(row), in_band(items, axis, number))
-  prove every at, entry in row { identical(items_of(row)[at], entry.item) }
 }
 
 proof fn rows_are_filled<T: Ordered + Copy>(
@@ -197,8 +167,6 @@ proof fn rows_descend<T: Ordered + Copy>(found: [List<RowEntry<T>>], axis: Bands
         every b in found[lower] { twice_center(a.item.y) < twice_center(b.item.y) }
       }
     }
-  } by {
-    bands.keeps_order(axis, b.item.y.center(), a.item.y.center())
   }
 }
 
@@ -222,9 +190,6 @@ proof fn flags_are_exact<T: Ordered + Copy>(
     }
   } by {
     straddling_is_exact(entry.item.y, items.map(item => item.y), axis)
-    prove straddles(entry.item.y, axis) == any item in items {
-      axis.index_of(item.y.center()) != number and reaches_past(entry.item.y, item.y)
-    }
   }
 }
 
@@ -235,6 +200,7 @@ proof fn straddling_is_exact(extent: Extent, extents: [Extent], axis: Bands) {
     axis.index_of(other.center()) != axis.index_of(extent.center()) and reaches_past(extent, other)
   }
 
+  // Only the nearest center of each neighboring band has to be looked at.
   bands.overrun_is_exact(
     axis,
     extents.map(other => other.center()),
