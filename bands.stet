@@ -62,7 +62,7 @@ pub spec fn Bands.has_borders_between(self, centers: [Position]) -> Bool {
 }
 
 fn find_borders(offsets: [Distance], limit: Distance) -> List<Border> {
-  proved require offsets.is_sorted()
+  require offsets.is_sorted()
 
   claim are_in_order(result)
   claim every border in result { is_deserved(border, offsets, limit) }
@@ -92,6 +92,8 @@ fn find_borders(offsets: [Distance], limit: Distance) -> List<Border> {
     }
   }
 
+  // A cut between two offsets has become a border between them.
+  proof cuts_make_borders(offsets, cuts, borders)
   borders
 }
 

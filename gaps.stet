@@ -30,7 +30,7 @@ pub spec fn deserves_cut(offsets: [Distance], limit: Int, gap: Int) -> Bool {
 
 // Returns whether to cut each gap.
 pub fn choose_cuts(offsets: [Distance], limit: Distance) -> List<Bool> {
-  proved require offsets.is_sorted()
+  require offsets.is_sorted()
 
   claim result.size == max(offsets.size - 1, 0)
   claim every gap, is_cut in result {
@@ -98,6 +98,11 @@ pub fn choose_cuts(offsets: [Distance], limit: Distance) -> List<Bool> {
 
     prove is_widest(offsets, candidates[0], start, gap + 1)
     if end - offsets[0] > limit { is_cut[candidates[0]] = true }
+
+    // Any stretch that ends here and is too wide has the gap that was just cut.
+    prove every first in 0..gap + 1 {
+      if end - offsets[first] > limit { first <= candidates[0] <= gap and is_cut[candidates[0]] }
+    }
   }
 
   is_cut

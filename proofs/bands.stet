@@ -2,6 +2,25 @@
 
 part of bands
 
+proof fn cuts_make_borders(offsets: [Distance], cuts: [Bool], borders: [Border]) {
+  require offsets.is_sorted(), cuts.size == max(offsets.size - 1, 0), are_in_order(borders)
+  require every gap, is_cut in cuts {
+    if is_cut {
+      any border in borders {
+        border.before == offsets[gap] and border.after == offsets[gap + 1]
+      }
+    }
+  }
+
+  claim every last in 0..offsets.size {
+    every first in 0..last {
+      if (any gap in first..last { cuts[gap] }) {
+        any border in borders { offsets[first] < border.after <= offsets[last] }
+      }
+    }
+  }
+}
+
 proof fn band_has_center(bands: Bands, centers: [Position], band: Int) {
   require bands.has_borders_between(centers), 0 <= band <= bands.borders.size
   require any center in centers { bands.index_of(center) == 0 }
