@@ -207,8 +207,12 @@ fn reads_before<T: Ordered + Copy>(a: Item<T>, b: Item<T>) -> Bool {
   if a.y.center() != b.y.center() { return a.y.center() < b.y.center() }
   if a.x.start != b.x.start { return a.x.start < b.x.start }
   if a.y.start != b.y.start { return a.y.start < b.y.start }
-  a.value < b.value
+
+  // A value that holds a NaN goes last. Comparing it would make the whole sort inconsistent.
+  is_comparable(a.value) and (a.value < b.value or not is_comparable(b.value))
 }
+
+fn is_comparable<T: Ordered>(value: T) -> Bool { value == value }
 
 // The terms that the claims use.
 

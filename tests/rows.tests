@@ -1,4 +1,5 @@
 import ragged { Extent, Item }
+import random
 import ./helpers { boxed, lines, word }
 
 test "words at slightly different heights read as lines" {
@@ -91,4 +92,16 @@ test "an item has to pass the nearest center of the next row, and not just touch
 
 test "nothing straddles when there's only one row" {
   expect straddlers([word("a", 0, 0), boxed("tall", 0, 1, -900, 902)], 2) == []
+}
+
+test "values that don't compare, such as NaN, can't disturb the order of positions" (seed: u16) {
+  var rng = random.new(seed)
+  items = List.filled_by(200, _ => {
+    x = rng.below(8)
+    value = if rng.below(3) == 0 { 0.0 / 0.0 } else { rng.float() }
+    Item { value, x: Extent.between(x, x), y: Extent.between(0, 0) }
+  })
+
+  found = ragged.rows(items, 0).map(row => row.map(entry => entry.item.x.start))
+  expect found == [items.map(item => item.x.start).sorted()]
 }
