@@ -21,3 +21,13 @@
 7. A row is only split when it's too tall, and then at its widest gap.
 
 Columns follow the same rules along the other axis.
+
+## Other rules
+- A spread of exactly the tolerance fits. A center halfway between two units isn't rounded.
+- A split is never undone, so two neighboring rows may be close enough to fit in one. With a tolerance
+  of 4, centers at 0, 2, 5 and 9 make three rows, and 5 doesn't join 9.
+- Items in a row whose centers have the same x go by the higher center, then the wider, then the
+  taller, and then the lesser value.
+- Among items with the very same extents, values that hold a NaN go last. Those, and values that are
+  equal but can be told apart, such as 0.0 and -0.0, stay in the input's order.
+- An item that's given twice comes back twice, and the two share a cell.

@@ -1,2 +1,88 @@
 # ragged
-Sorts items whose positions are only roughly equal into rows. SPEC.md says what it will do.
+Puts items whose positions are only roughly equal, such as the words on a scanned form, in reading
+order. Sorting by height scrambles each line, and a comparison with a tolerance contradicts itself.
+This package first settles the items into rows, splitting any that's too tall at its widest gap, and
+then orders each row across. It can find columns too.
+
+Add it to a project with `stet add PATH_TO_THIS_FOLDER scan/ragged`.
+
+```stet
+import scan/ragged { Extent, Item }
+
+fn word(text: Str, left: Int, right: Int, top: Int, bottom: Int) -> Item<Text> {
+  Item { value: text, x: Extent.between(left, right), y: Extent.between(top, bottom) }
+}
+
+fn main() {
+  words = [
+    word("Ada", 80, 110, 8, 20),
+    word("1815", 78, 114, 41, 53),
+    word("Name:", 10, 60, 11, 23),
+    word("Born:", 12, 58, 39, 51),
+  ]
+
+  // Prints "Name: Ada", and then "Born: 1815".
+  for row in ragged.rows(words, tolerance: 5) {
+    Console.print(row.map(entry => entry.item.value).join(" "))
+  }
+
+  // Prints "1815".
+  grid = ragged.grid(words, row_tolerance: 5, column_tolerance: 10)
+  for entry in grid.cell(1, 1) { Console.print(entry.item.value) }
+}
+```
+
+demo/main.stet is a longer program, which draws a table and lists the flagged items. Build it with
+`stet build demo/main.stet -o tmp/demo`.
+
+## Calls
+| Call | What it gives |
+|-|-|
+| `rows(items, tolerance)` | The rows from top to bottom, each a list of entries from left to right. An entry has its `item`, and `straddles_rows`. |
+| `grid(items, row_tolerance, column_tolerance)` | A `Grid`, with the same `rows` and a `column_count`. Its entries also have a `column`, `straddles_columns` and `shares_cell`. |
+| `grid.cell(row, column)` | The entries in one cell, counting from 0. It's empty if there are none. |
+| `Extent.between(a, b)` | The extent between two edges, in either order. |
+
+An item *straddles* if its extent reaches past the center of an item in another row or column, as a
+stamp or a wide heading does. It still belongs to just one, the one that its own center is in. It
+*shares a cell* if another item has both its row and its column.
+
+## Preparing your data
+- **The tolerance** is how far apart the centers in one row may be, and can't be negative. Half the
+  height of a line is a good start. Straighten a tilted page first.
+- **Positions** can be any Int. Scale floats and round them, say to hundredths of a point.
+- **x grows to the right, and y downward.** Negate y for a PDF's coordinates, or x to read from right
+  to left.
+- **Columns go by centers.** For text that's aligned on the left, give both ends of x as the left edge.
+- **Values** have to be `Ordered`, as text, numbers and tuples are, since they decide between items
+  that have the same extents. For a record, say `Word is Ordered`, or use its index as the value.
+
+A call takes O(n log n) time and O(n) memory. A grid of a million items took 0.4 to 2.3 seconds,
+depending on their shape.
+
+## What's proved
+The proofs are checked for items whose values are Ints, at any positions and any tolerance.
+- Every item comes back in exactly one row, and no row is empty.
+- No row's centers spread wider than the tolerance.
+- Each row's centers are all above the next row's, so items with equal centers share a row. Within a
+  row, centers go from left to right.
+- Shuffling the input changes nothing that `rows` returns. Shifting every item by the same amount
+  changes only the items' own extents.
+- A line isn't broken up if it fits the tolerance, and no gap inside it is as wide as the gaps above
+  and below it. The step that picks where to split only ever picks the widest gap of a stretch that's
+  too tall.
+- `straddles_rows` and `shares_cell` are set exactly when they're true.
+- A grid has the same rows as `rows` gives. No column's centers spread wider than its tolerance, and
+  each column's are all left of the next's. `cell` returns exactly the entries in that cell.
+- `rows` and `grid` always finish, and neither they nor `cell` can panic, given enough memory.
+
+## What's only tested
+These are compared with a slow, plain model, on generated pages:
+- which gap is split when several are the widest, and the order of items whose centers have the same x
+- where columns are split, that none is empty, and that they ignore shuffles and shifts
+- `straddles_columns`
+
+Values other than Ints only have example tests, with text and floats. The running time is only measured.
+
+A negative tolerance, or an `Extent { start, end }` that ends before it starts, is checked where the
+caller makes it, and panics there.
