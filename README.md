@@ -4,10 +4,10 @@ order. Sorting by height scrambles each line, and a comparison with a tolerance 
 This package first settles the items into rows, splitting any that's too tall at its widest gap, and
 then orders each row across. It can find columns too.
 
-Add it to a project with `stet add PATH_TO_THIS_FOLDER scan/ragged`.
+Add it to a project with `stet add PATH_TO_THIS_FOLDER local/ragged`.
 
 ```stet
-import scan/ragged { Extent, Item }
+import local/ragged { Extent, Item }
 
 fn word(text: Str, left: Int, right: Int, top: Int, bottom: Int) -> Item<Text> {
   Item { value: text, x: Extent.between(left, right), y: Extent.between(top, bottom) }

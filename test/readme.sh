@@ -1,0 +1,17 @@
+#!/bin/sh
+# Follows README.md in a new project: adds the package by the name it gives, and runs its example.
+set -eu
+
+package=$PWD
+name=$(sed -n 's/.*`stet add PATH_TO_THIS_FOLDER \([^`]*\)`.*/\1/p' README.md)
+project=$(mktemp -d)
+trap 'rm -rf "$project"' EXIT
+
+stet new "$project/reader" tool empty
+cd "$project/reader"
+stet add "$package" "$name" > ../added.txt 2>&1 || { cat ../added.txt; exit 1; }
+if grep "a name for Stet's own code" ../added.txt; then exit 1; fi
+
+sed -n '/^```stet$/,/^```$/p' "$package/README.md" | grep -v '^```' > src/main.stet
+stet run src/main.stet > ../printed.txt
+printf 'Name: Ada\nBorn: 1815\n1815\n' | diff - ../printed.txt
