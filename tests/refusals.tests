@@ -1,0 +1,43 @@
+// A caller's mistake has to stop the call, and not give rows that mean nothing.
+
+import ragged { Extent }
+import runtime
+import sim
+import tasks
+import ./helpers { word }
+
+// True if the call panics here, where the mistake is made, and not somewhere inside the package.
+fn is_refused(call: concurrent fn()) -> Bool {
+  sim.allow_panics(1)
+  tasks.isolated(() => call()) catch stop {
+    details = runtime.last_stop() else panic("a stop has details")
+    return stop.reason == :panic and details.file.ends_with("refusals.tests")
+  }
+
+  false
+}
+
+test "a negative tolerance is refused, even with no items" {
+  items = List.filled(each(0, 2), word("a", 0, 0))
+  tolerance = each(Int.min_value(), -1, 0, Int.max_value())
+  expect is_refused(() => { _ = ragged.rows(items, tolerance) }) == (tolerance < 0)
+  expect is_refused(() => { _ = ragged.grid(items, tolerance, 0) }) == (tolerance < 0)
+  expect is_refused(() => { _ = ragged.grid(items, 0, tolerance) }) == (tolerance < 0)
+}
+
+test "an extent that ends before it starts is refused" {
+  start = each(Int.min_value(), 0, 1, Int.max_value())
+  end = each(Int.min_value(), 0, 1, Int.max_value())
+  expect is_refused(() => { _ = Extent { start, end } }) == (end < start)
+}
+
+test "an item's extent can't be changed to end before it starts" {
+  end = each(-11, -10)
+  was_refused = is_refused(() => {
+    var item = word("a", 0, 0)
+    item.x.end = end
+    _ = ragged.rows([item], 0)
+  })
+
+  expect was_refused == (end < -10)
+}
