@@ -56,6 +56,9 @@ stamp or a wide heading does. It still belongs to just one, the one that its own
 - **Columns go by centers.** For text that's aligned on the left, give both ends of x as the left edge.
 - **Values** have to be `Ordered`, as text, numbers and tuples are, since they decide between items
   that have the same extents. For a record, say `Word is Ordered`, or use its index as the value.
+- **Values with floats** make the one exception to the rule that a shuffle changes nothing. Among items
+  with the very same extents, values that hold a NaN go last, in the input's order. Values that are
+  equal but can be told apart, such as 0.0 and -0.0, keep the input's order too.
 
 A call takes O(n log n) time and O(n) memory. A grid of a million items took 0.4 to 2.3 seconds,
 depending on their shape.
