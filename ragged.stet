@@ -137,8 +137,15 @@ pub fn grid<T: Ordered + Copy>(
     every entry in row { entry.column < result.column_count }
   }
 
+  claim every column in 0..result.column_count { is_used(result.rows, column) }
   claim every row in result.rows {
     every other in result.rows { line_up(row, other, column_tolerance) }
+  }
+
+  claim every row in result.rows {
+    every entry in row {
+      entry.straddles_columns == reaches_another_column(entry, result.rows)
+    }
   }
 
   column_bands = settle(items.map(item => item.x), column_tolerance)
@@ -155,12 +162,15 @@ pub fn grid<T: Ordered + Copy>(
     rows_line_up(row, other, items, column_bands, column_tolerance)
   }
 
+  proof items_are_entries(gridded, found, items)
+  proof columns_are_filled(gridded, items, column_bands)
+  proof column_flags_are_exact(gridded, items, column_bands)
   Grid { rows: gridded, column_count: column_bands.count }
 }
 
 fn add_columns<T: Copy>(row: [RowEntry<T>], column_bands: Bands) -> List<GridEntry<T>> {
   claim has_same_items(result, row)
-  claim every entry in result { entry.column == column_bands.index_of(entry.item.x.center()) }
+  claim every entry in result { is_placed_by(entry, column_bands) }
   claim if reads_left_to_right(row) { columns_ascend(result) and flags_shared_cells(result) }
 
   columns = row.map(entry => column_bands.index_of(entry.item.x.center()))
@@ -249,6 +259,23 @@ spec fn flags_shared_cells<T: Copy>(row: [GridEntry<T>]) -> Bool {
   every at, entry in row {
     entry.shares_cell
       == any other in 0..row.size { other != at and row[other].column == entry.column }
+  }
+}
+
+spec fn is_used<T: Copy>(gridded: [List<GridEntry<T>>], column: Int) -> Bool {
+  any row in gridded {
+    any entry in row { entry.column == column }
+  }
+}
+
+spec fn reaches_another_column<T: Copy>(
+  entry: GridEntry<T>,
+  gridded: [List<GridEntry<T>>],
+) -> Bool {
+  any row in gridded {
+    any other in row {
+      other.column != entry.column and reaches_past(entry.item.x, other.item.x)
+    }
   }
 }
 
