@@ -87,3 +87,34 @@ internal proof fn rows_keep_lines_whole<T: Ordered + Copy>(
   settling_keeps_group(items.map(item => item.y), tolerance, top, bottom, margin, a.y, b.y)
   band_makes_row(found, items, axis, a, b)
 }
+
+// Nor is a column broken up. The zone and the margin are as above, along the other axis.
+internal proof fn grid_keeps_columns_whole<T: Ordered + Copy>(
+  items: [Item<T>],
+  row_tolerance: Tolerance,
+  column_tolerance: Tolerance,
+  left: Position,
+  right: Position,
+  margin: Distance,
+  a: GridEntry<T>,
+  b: GridEntry<T>,
+) {
+  require right - left <= 2 * column_tolerance
+  require every item in items {
+    left <= twice_center(item.x) <= right
+      or twice_center(item.x) < left - margin
+      or twice_center(item.x) > right + margin
+  }
+
+  require left <= twice_center(a.item.x) <= twice_center(b.item.x) <= right
+  require twice_center(b.item.x) - twice_center(a.item.x) <= margin
+
+  spec found = grid(items, row_tolerance, column_tolerance).rows
+
+  claim if found.any(row => row.has(a)) and found.any(row => row.has(b)) { a.column == b.column }
+
+  extents = items.map(item => item.x)
+  if extents.has(a.item.x) and extents.has(b.item.x) {
+    settling_keeps_group(extents, column_tolerance, left, right, margin, a.item.x, b.item.x)
+  }
+}

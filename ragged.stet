@@ -148,6 +148,12 @@ pub fn grid<T: Ordered + Copy>(
     }
   }
 
+  // The rules in laws.stet follow from this one.
+  spec axis = settle(items.map(item => item.x), column_tolerance)
+  claim settle(items.map(item => item.x), column_tolerance) returns _
+  claim result.column_count == axis.count
+    and every row in result.rows { has_columns(row, items, axis) }
+
   column_bands = settle(items.map(item => item.x), column_tolerance)
   found = rows(items, row_tolerance)
   proof entries_are_items(found, items)
