@@ -2,7 +2,8 @@
 
 part of ragged
 
-// Shuffling the input changes nothing, not even the order of items that sit at the same spot.
+// Shuffling the input changes nothing, not even the order of items that sit at the same spot. This
+// is proved for Int values. With floats there's an exception, which README.md gives.
 pub proof fn rows_ignore_order<T: Ordered + Copy>(
   items: [Item<T>],
   shuffled: [Item<T>],
@@ -19,6 +20,24 @@ pub proof fn rows_ignore_order<T: Ordered + Copy>(
   } by {
     row_ignores_order(row, rows(shuffled, tolerance)[number], items, shuffled, axis, number)
   }
+}
+
+// The same holds of a grid, with its columns and all its flags.
+pub proof fn grid_ignores_order<T: Ordered + Copy>(
+  items: [Item<T>],
+  shuffled: [Item<T>],
+  row_tolerance: Tolerance,
+  column_tolerance: Tolerance,
+) {
+  require is_permutation(shuffled, items)
+
+  claim identical(
+    grid(shuffled, row_tolerance, column_tolerance),
+    grid(items, row_tolerance, column_tolerance),
+  )
+
+  rows_ignore_order(items, shuffled, row_tolerance)
+  settling_ignores_order(items, shuffled, column_tolerance, item => item.x)
 }
 
 // Shifting every item by the same amount changes nothing but the items' own extents.
@@ -47,6 +66,51 @@ pub proof fn rows_ignore_shift<T: Ordered + Copy>(
   settling_follows_shift(items.map(item => item.y), moved.map(item => item.y), dy, tolerance)
   prove every number, row in before { is_shifted_row(row, after[number], dx, dy) } by {
     row_follows_shift(row, after[number], items, moved, axis, moved_axis, dx, dy, number)
+  }
+}
+
+// The same holds of a grid, with its columns and all its flags.
+pub proof fn grid_ignores_shift<T: Ordered + Copy>(
+  items: [Item<T>],
+  moved: [Item<T>],
+  dx: i128,
+  dy: i128,
+  row_tolerance: Tolerance,
+  column_tolerance: Tolerance,
+) {
+  require moved.size == items.size, every at, item in items { is_shifted(item, moved[at], dx, dy) }
+
+  spec before = grid(items, row_tolerance, column_tolerance)
+  spec after = grid(moved, row_tolerance, column_tolerance)
+
+  claim after.rows.size == before.rows.size and after.column_count == before.column_count
+  claim every number, row in before.rows { is_shifted_grid_row(row, after.rows[number], dx, dy) }
+
+  rows_ignore_shift(items, moved, dx, dy, row_tolerance)
+  settling_follows_shift(items.map(item => item.x), moved.map(item => item.x), dx, column_tolerance)
+  plain = rows(items, row_tolerance)
+  moved_plain = rows(moved, row_tolerance)
+  axis = settle(items.map(item => item.x), column_tolerance)
+  moved_axis = settle(moved.map(item => item.x), column_tolerance)
+  prove every number, row in before.rows {
+    is_shifted_grid_row(row, after.rows[number], dx, dy)
+  } by {
+    other = after.rows[number]
+    entries_follow_shift(row, other, plain[number], moved_plain[number], dx, dy)
+    columns_follow_shift(row, other, items, moved, axis, moved_axis, dx, dy)
+  }
+}
+
+// True if the two rows differ only in that each entry's item is shifted.
+spec fn is_shifted_grid_row<T: Copy>(
+  row: [GridEntry<T>],
+  moved: [GridEntry<T>],
+  dx: Int,
+  dy: Int,
+) -> Bool {
+  moved.size == row.size and every at, entry in row {
+    is_shifted(entry.item, moved[at].item, dx, dy)
+      and identical(GridEntry { ..moved[at], item: entry.item }, entry)
   }
 }
 

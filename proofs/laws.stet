@@ -155,6 +155,54 @@ proof fn band_follows_shift<T: Copy>(
   )
 }
 
+spec fn has_shifted_items<T: Copy>(
+  row: [GridEntry<T>],
+  moved: [GridEntry<T>],
+  dx: Int,
+  dy: Int,
+) -> Bool {
+  moved.size == row.size and every at, entry in row {
+    is_shifted(entry.item, moved[at].item, dx, dy)
+      and moved[at].straddles_rows == entry.straddles_rows
+  }
+}
+
+proof fn entries_follow_shift<T: Copy>(
+  row: [GridEntry<T>],
+  other: [GridEntry<T>],
+  plain: [RowEntry<T>],
+  moved_plain: [RowEntry<T>],
+  dx: Int,
+  dy: Int,
+) {
+  require has_same_items(row, plain), has_same_items(other, moved_plain)
+  require is_shifted_row(plain, moved_plain, dx, dy)
+
+  claim has_shifted_items(row, other, dx, dy)
+}
+
+proof fn columns_follow_shift<T: Copy>(
+  row: [GridEntry<T>],
+  other: [GridEntry<T>],
+  items: [Item<T>],
+  moved: [Item<T>],
+  axis: Bands,
+  moved_axis: Bands,
+  dx: Int,
+  dy: Int,
+) {
+  require moved.size == items.size, every at, item in items { is_shifted(item, moved[at], dx, dy) }
+  require every at, item in items { agree(axis, item.x, moved_axis, moved[at].x) }
+  require has_shifted_items(row, other, dx, dy)
+  require has_columns(row, items, axis), has_columns(other, moved, moved_axis)
+  require flags_shared_cells(row), flags_shared_cells(other)
+
+  claim is_shifted_grid_row(row, other, dx, dy)
+
+  prove every at, entry in row { agree(axis, entry.item.x, moved_axis, other[at].item.x) }
+  prove every at, entry in row { other[at].column == entry.column }
+}
+
 proof fn settling_keeps_group(
   extents: [Extent],
   tolerance: Tolerance,
