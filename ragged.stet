@@ -6,7 +6,7 @@
 
 pub module
 
-part laws, proofs/ragged, proofs/grid, proofs/laws
+part laws, floats, proofs/ragged, proofs/grid, proofs/laws, proofs/floats
 
 import ./bands { Bands, Position }
 import ./gaps { Distance }
