@@ -40,6 +40,9 @@ pub type Grid<T> { pub readonly rows: List<List<GridEntry<T>>>, pub readonly col
 
 // Returns the extent between two edges, which may come in either order.
 pub fn Extent.between(one_edge: Int, other_edge: Int) -> Extent {
+  claim (result.start, result.end) == (one_edge, other_edge)
+    or (result.start, result.end) == (other_edge, one_edge)
+
   Extent { start: min(one_edge, other_edge), end: max(one_edge, other_edge) }
 }
 
@@ -73,6 +76,7 @@ pub fn rows<T: Ordered + Copy>(items: [Item<T>], tolerance: Tolerance) -> List<L
   }
 
   claim every row in result { reads_left_to_right(row) }
+  claim every row in result { breaks_ties(row) }
 
   claim every number, row in result {
     every entry in row {
@@ -105,6 +109,7 @@ pub fn rows<T: Ordered + Copy>(items: [Item<T>], tolerance: Tolerance) -> List<L
   proof rows_are_filled(found, items, row_bands)
   proof rows_fit(found, items, row_bands, tolerance)
   proof rows_descend(found, row_bands)
+  proof ties_are_broken(found, items, row_bands)
   proof flags_are_exact(found, items, row_bands)
   found
 }
@@ -234,6 +239,8 @@ fn is_comparable<T: Ordered>(value: T) -> Bool { value == value }
 
 spec fn twice_center(extent: Extent) -> Int { extent.start + extent.end }
 
+spec fn length(extent: Extent) -> Int { extent.end - extent.start }
+
 // True if an extent has the center of another strictly inside it.
 spec fn reaches_past(extent: Extent, other: Extent) -> Bool {
   2 * extent.start < twice_center(other) < 2 * extent.end
@@ -245,6 +252,23 @@ spec fn reads_left_to_right<T: Copy>(row: [RowEntry<T>]) -> Bool {
   every right in 0..row.size {
     every left in 0..right {
       twice_center(row[left].item.x) <= twice_center(row[right].item.x)
+    }
+  }
+}
+
+// True if items whose centers have the same x go by the higher center, then the wider, then the
+// taller, and then the lesser value. One that holds a NaN, and so isn't equal to itself, goes last.
+spec fn breaks_ties<T: Ordered + Copy>(row: [RowEntry<T>]) -> Bool {
+  every right in 0..row.size {
+    every left in 0..right {
+      a = row[left].item
+      b = row[right].item
+      if a.x == b.x and a.y == b.y {
+        a.value <= b.value or b.value != b.value
+      } else if twice_center(a.x) == twice_center(b.x) {
+        (twice_center(a.y), -length(a.x), -length(a.y))
+          < (twice_center(b.y), -length(b.x), -length(b.y))
+      }
     }
   }
 }

@@ -170,6 +170,16 @@ proof fn rows_descend<T: Ordered + Copy>(found: [List<RowEntry<T>>], axis: Bands
   }
 }
 
+proof fn ties_are_broken<T: Ordered + Copy>(
+  found: [List<RowEntry<T>>],
+  items: [Item<T>],
+  axis: Bands,
+) {
+  require are_rows(found, items, axis)
+
+  claim every row in found { breaks_ties(row) }
+}
+
 proof fn flags_are_exact<T: Ordered + Copy>(
   found: [List<RowEntry<T>>],
   items: [Item<T>],
