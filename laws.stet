@@ -3,7 +3,7 @@
 part of ragged
 
 // Shuffling the input changes nothing, not even the order of items that sit at the same spot. This
-// is proved for Int values. With floats there's an exception, which README.md gives.
+// is proved for Ints and text. With floats there's an exception, which floats.stet gives.
 pub proof fn rows_ignore_order<T: Ordered + Copy>(
   items: [Item<T>],
   shuffled: [Item<T>],
@@ -141,10 +141,14 @@ internal proof fn rows_keep_lines_whole<T: Ordered + Copy>(
       or twice_center(item.y) > bottom + margin
   }
 
-  require items.has(a), items.has(b), top <= twice_center(a.y) <= twice_center(b.y) <= bottom
+  require includes(items, a),
+    includes(items, b),
+    top <= twice_center(a.y) <= twice_center(b.y) <= bottom
   require twice_center(b.y) - twice_center(a.y) <= margin
 
-  claim any row in rows(items, tolerance) { items_of(row).has(a) and items_of(row).has(b) }
+  claim any row in rows(items, tolerance) {
+    includes(items_of(row), a) and includes(items_of(row), b)
+  }
 
   found = rows(items, tolerance)
   axis = settle(items.map(item => item.y), tolerance)
@@ -175,10 +179,17 @@ internal proof fn grid_keeps_columns_whole<T: Ordered + Copy>(
 
   spec found = grid(items, row_tolerance, column_tolerance).rows
 
-  claim if found.any(row => row.has(a)) and found.any(row => row.has(b)) { a.column == b.column }
+  claim if found.any(row => includes(row, a)) and found.any(row => includes(row, b)) {
+    a.column == b.column
+  }
 
   extents = items.map(item => item.x)
   if extents.has(a.item.x) and extents.has(b.item.x) {
     settling_keeps_group(extents, column_tolerance, left, right, margin, a.item.x, b.item.x)
   }
+}
+
+// Unlike `has`, this can find a value that holds a NaN.
+spec fn includes<T: Exact>(values: [T], wanted: T) -> Bool {
+  any value in values { identical(value, wanted) }
 }

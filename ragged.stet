@@ -6,7 +6,7 @@
 
 pub module
 
-part laws, floats, proofs/ragged, proofs/grid, proofs/laws, proofs/floats
+part laws, floats, proofs/ragged, proofs/grid, proofs/laws, proofs/floats, proofs/values
 
 import ./bands { Bands, Position }
 import ./gaps { Distance }
@@ -86,10 +86,11 @@ pub fn rows<T: Ordered + Copy>(items: [Item<T>], tolerance: Tolerance) -> List<L
     }
   }
 
-  // The rules in laws.stet follow from this one.
+  // The rules in laws.stet follow from these.
   spec axis = settle(items.map(item => item.y), tolerance)
   claim settle(items.map(item => item.y), tolerance) returns _
   claim result.size == axis.count and are_rows(result, items, axis)
+  claim every number, row in result { is_stable(row, items, axis, number) }
 
   row_bands = settle(items.map(item => item.y), tolerance)
   var members = List.filled(row_bands.count, List<Item<T>>())
@@ -116,7 +117,7 @@ pub fn rows<T: Ordered + Copy>(items: [Item<T>], tolerance: Tolerance) -> List<L
 
 fn read_across<T: Ordered + Copy>(row: [Item<T>], row_bands: Bands) -> List<RowEntry<T>> {
   claim is_permutation(items_of(result), row)
-  claim items_of(result).sorted(reads_before)
+  claim items_of(result).sorted(reads_before) and keeps_ties(items_of(result), row, reads_before)
   claim every entry in result { entry.straddles_rows == straddles(entry.item.y, row_bands) }
 
   var ordered = copy row
@@ -153,7 +154,7 @@ pub fn grid<T: Ordered + Copy>(
     }
   }
 
-  // The rules in laws.stet follow from this one.
+  // The rules in laws.stet follow from these.
   spec axis = settle(items.map(item => item.x), column_tolerance)
   claim settle(items.map(item => item.x), column_tolerance) returns _
   claim result.column_count == axis.count

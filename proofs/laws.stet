@@ -105,13 +105,14 @@ proof fn row_follows_shift<T: Ordered + Copy>(
   moved: [Item<T>],
   axis: Bands,
   moved_axis: Bands,
-  dx: Int,
-  dy: Int,
+  dx: i128,
+  dy: i128,
   number: Int,
 ) {
   require moved.size == items.size, every at, item in items { is_shifted(item, moved[at], dx, dy) }
   require every at, item in items { agree(axis, item.y, moved_axis, moved[at].y) }
   require is_row(row, items, axis, number), is_row(other, moved, moved_axis, number)
+  require is_stable(row, items, axis, number), is_stable(other, moved, moved_axis, number)
 
   claim is_shifted_row(row, other, dx, dy)
 
@@ -123,6 +124,50 @@ proof fn row_follows_shift<T: Ordered + Copy>(
   expected = items_of(row).map(item => shifted(item, dx, dy))
   prove is_permutation(items_of(other), expected)
   order_follows_shift(items_of(row), expected, dx, dy)
+
+  // Floats can tie without being the same, so it matters that the sort is stable.
+  ties_follow_shift(items_of(row), in_band(items, axis, number), dx, dy)
+  prove identical(moved, items.map(item => shifted(item, dx, dy)))
+  prove keeps_ties(expected, in_band(moved, moved_axis, number), reads_before)
+  stable_sorts_agree(items_of(other), expected, in_band(moved, moved_axis, number), reads_before)
+}
+
+// True if `sources` says where each item came from, and those that tie haven't changed places.
+spec fn are_stable_sources<T: Ordered + Copy>(
+  items: [Item<T>],
+  original: [Item<T>],
+  sources: [Int],
+) -> Bool {
+  is_gathered(items, original, sources) and every right in 0..items.size {
+    every left in 0..right {
+      sources[left] < sources[right]
+        or reads_before(items[left], items[right]) != reads_before(items[right], items[left])
+    }
+  }
+}
+
+proof fn ties_follow_shift<T: Ordered + Copy>(
+  items: [Item<T>],
+  original: [Item<T>],
+  dx: i128,
+  dy: i128,
+) {
+  require keeps_ties(items, original, reads_before)
+  require every item in items { fits(item.x, dx) and fits(item.y, dy) }
+
+  spec moved = items.map(item => shifted(item, dx, dy))
+  spec moved_original = original.map(item => shifted(item, dx, dy))
+
+  claim keeps_ties(moved, moved_original, reads_before)
+
+  prove any sources: [Int] { are_stable_sources(items, original, sources) }
+  prove every sources: [Int] {
+    if are_stable_sources(items, original, sources) {
+      keeps_ties(moved, moved_original, reads_before)
+    }
+  } by {
+    keeps_ties_by_indexes(moved, moved_original, sources, reads_before)
+  }
 }
 
 proof fn order_follows_shift<T: Ordered + Copy>(
@@ -247,9 +292,9 @@ proof fn band_makes_row<T: Ordered + Copy>(
   b: Item<T>,
 ) {
   require found.size == axis.count, are_rows(found, items, axis)
-  require items.has(a), items.has(b), share_band(axis, a.y, b.y)
+  require includes(items, a), includes(items, b), share_band(axis, a.y, b.y)
 
-  claim any row in found { items_of(row).has(a) and items_of(row).has(b) }
+  claim any row in found { includes(items_of(row), a) and includes(items_of(row), b) }
 
   number = axis.index_of(a.y.center())
   row_follows_band(found[number], items, axis, number)

@@ -18,6 +18,16 @@ spec fn is_row<T: Ordered + Copy>(
     and every entry in row { entry.straddles_rows == straddles(entry.item.y, axis) }
 }
 
+// True if the row's items that tie are still in the input's order.
+spec fn is_stable<T: Ordered + Copy>(
+  row: [RowEntry<T>],
+  items: [Item<T>],
+  axis: Bands,
+  number: Int,
+) -> Bool {
+  keeps_ties(items_of(row), in_band(items, axis, number), reads_before)
+}
+
 spec fn are_rows<T: Ordered + Copy>(
   found: [List<RowEntry<T>>],
   items: [Item<T>],

@@ -1,0 +1,37 @@
+// Generic code is only proved for the types that the package gives it. So this file gives each law
+// Ints, text and floats. One use is enough to have a law proved for all arguments of that type,
+// along with the functions that it calls. `stet prove -v` lists the types for each claim.
+//
+// The claims here say little, but a lemma with no claim doesn't count as a use.
+
+part of ragged
+
+internal proof fn use_ints(entry: GridEntry<Int>) {
+  claim grid([entry.item], 0, 0).cell(-1, 0).is_empty()
+
+  use_laws(entry)
+  grid_ignores_order([entry.item], [entry.item], 0, 0)
+}
+
+internal proof fn use_text(entry: GridEntry<Text>) {
+  claim grid([entry.item], 0, 0).cell(-1, 0).is_empty()
+
+  use_laws(entry)
+  grid_ignores_order([entry.item], [entry.item], 0, 0)
+}
+
+// Floats have their own law about shuffles, in floats.stet.
+internal proof fn use_floats(entry: GridEntry<F64>) {
+  claim grid([entry.item], 0, 0).cell(-1, 0).is_empty()
+
+  use_laws(entry)
+}
+
+proof fn use_laws<T: Ordered + Copy>(entry: GridEntry<T>) {
+  item = entry.item
+  x = item.x.center()
+  y = item.y.center()
+  grid_ignores_shift([item], [item], 0, 0, 0, 0)
+  rows_keep_lines_whole([item], 0, y, y, 0, item, item)
+  grid_keeps_columns_whole([item], 0, 0, x, x, 0, entry, entry)
+}
