@@ -74,18 +74,14 @@ fn find_borders(offsets: [Distance], limit: Distance) -> List<Border> {
     }
   }
 
+  claim match_cuts(result, offsets, gaps.choose_cuts(offsets, limit))
+
   cuts = gaps.choose_cuts(offsets, limit)
   var borders = List<Border>()
   for gap, is_cut in cuts {
     invariant are_in_order(borders)
     invariant every border in borders { border.after <= offsets[gap] }
-    invariant every done in 0..gap {
-      if cuts[done] {
-        any border in borders {
-          border.before == offsets[done] and border.after == offsets[done + 1]
-        }
-      }
-    }
+    invariant match_cuts(borders, offsets, cuts[..gap])
 
     if is_cut {
       borders.push(Border { before: offsets[gap], after: offsets[gap + 1] })
@@ -95,6 +91,23 @@ fn find_borders(offsets: [Distance], limit: Distance) -> List<Border> {
   // A cut between two offsets has become a border between them.
   proof cuts_make_borders(offsets, cuts, borders)
   borders
+}
+
+// True if each cut has a border, and each border is at a cut.
+spec fn match_cuts(borders: [Border], offsets: [Distance], cuts: [Bool]) -> Bool {
+  opaque
+  (every gap, is_cut in cuts {
+    if is_cut {
+      any border in borders { spans(border, offsets, gap) }
+    }
+  })
+    and every border in borders {
+      any gap, is_cut in cuts { is_cut and spans(border, offsets, gap) }
+    }
+}
+
+spec fn spans(border: Border, offsets: [Distance], gap: Int) -> Bool {
+  0 <= gap < offsets.size - 1 and border.before == offsets[gap] and border.after == offsets[gap + 1]
 }
 
 spec fn is_deserved(border: Border, offsets: [Distance], limit: Int) -> Bool {
@@ -119,4 +132,19 @@ pub fn Bands.is_overrun(self, band: Size, from: Position, to: Position) -> Bool 
 
   (band > 0 and from < @origin + @borders[band - 1].before)
     or (band < @borders.size and to > @origin + @borders[band].after)
+}
+
+// Neighboring centers are in different bands exactly where `choose_cuts` cuts between them.
+pub proof fn split_at_cuts(centers: [Position], limit: Distance, gap: Size) {
+  require gap + 1 < centers.size
+
+  spec bands = Bands.new(centers, limit)
+  spec sorted = centers.sorted()
+  spec offsets = sorted.map(center => Distance(center - sorted[0]))
+  spec cuts = gaps.choose_cuts(offsets, limit)
+
+  claim cuts[gap] == (bands.index_of(sorted[gap]) != bands.index_of(sorted[gap + 1]))
+
+  prove bands.origin == sorted[0] and identical(bands.borders, find_borders(offsets, limit))
+  cut_divides_bands(bands, offsets, cuts, gap, sorted[gap], sorted[gap + 1])
 }

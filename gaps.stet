@@ -5,6 +5,8 @@
 // cuts come from one pass, which cuts the widest gap in each of the shortest stretches that are too
 // wide.
 
+part proofs/gaps
+
 // The distance between two centers, in half units. Any Int can be a coordinate, so it needs 65
 // bits.
 pub type Distance = i128 where 0 <= it <= 1 << 65
@@ -28,16 +30,61 @@ pub spec fn deserves_cut(offsets: [Distance], limit: Int, gap: Int) -> Bool {
   }
 }
 
+// True if the gap would be cut ahead of the others in this stretch. It's the last of the widest,
+// and none of those before it is cut, which would have made this cut needless.
+spec fn wins(offsets: [Distance], cuts: [Bool], gap: Int, first: Int, last: Int) -> Bool {
+  is_widest(offsets, gap, first, last) and last <= cuts.size and every other in first..last {
+    if other > gap or (other < gap and cuts[other]) { is_narrower(offsets, other, gap) }
+  }
+}
+
+spec fn is_narrower(offsets: [Distance], gap: Int, other: Int) -> Bool {
+  offsets[gap + 1] - offsets[gap] < offsets[other + 1] - offsets[other]
+}
+
+// True if the gap wins in some stretch that spreads wider than the limit.
+spec fn needs_cut(offsets: [Distance], cuts: [Bool], limit: Int, gap: Int) -> Bool {
+  any first in 0..offsets.size {
+    any last in 0..offsets.size {
+      wins(offsets, cuts, gap, first, last) and offsets[last] - offsets[first] > limit
+    }
+  }
+}
+
+// True if each stretch that's too wide, up to offset `end`, is cut at one of its widest gaps.
+spec fn cuts_all_wide(offsets: [Distance], cuts: [Bool], limit: Int, end: Int) -> Bool {
+  every last in 0..min(end + 1, offsets.size) {
+    every first in 0..last {
+      if offsets[last] - offsets[first] > limit { cuts_widest(offsets, cuts, first, last) }
+    }
+  }
+}
+
+spec fn cuts_widest(offsets: [Distance], cuts: [Bool], first: Int, last: Int) -> Bool {
+  any gap in 0..cuts.size { cuts[gap] and is_widest(offsets, gap, first, last) }
+}
+
+spec fn are_needed(offsets: [Distance], cuts: [Bool], limit: Int) -> Bool {
+  every gap, is_cut in cuts {
+    if is_cut { needs_cut(offsets, cuts, limit, gap) }
+  }
+}
+
 // Returns whether to cut each gap.
 pub fn choose_cuts(offsets: [Distance], limit: Distance) -> List<Bool> {
   require offsets.is_sorted()
 
   claim result.size == max(offsets.size - 1, 0)
+
+  // Together these leave no choice, even among gaps that tie.
+  claim are_needed(offsets, result, limit)
+  claim cuts_all_wide(offsets, result, limit, result.size)
+
+  // The next two follow from those, in the simpler forms that callers' proofs use.
   claim every gap, is_cut in result {
     if is_cut { deserves_cut(offsets, limit, gap) }
   }
 
-  // Every stretch that's too wide has a cut.
   claim every last in 0..offsets.size {
     every first in 0..last {
       if offsets[last] - offsets[first] > limit {
@@ -55,66 +102,62 @@ pub fn choose_cuts(offsets: [Distance], limit: Distance) -> List<Bool> {
   for gap in 0..is_cut.size {
     invariant is_cut.size == max(offsets.size - 1, 0)
     invariant 0 <= start <= gap and (start == 0 or offsets[gap] - offsets[start] > limit)
-    invariant are_leaders(offsets, candidates.items(), start, gap)
+    invariant are_leaders(offsets, is_cut, candidates.items(), start, gap)
+    invariant follow_cuts(candidates.items(), is_cut, gap)
+    invariant after_last(candidates.items(), start) == gap
 
-    // The cuts so far are all deserved, and are enough for the stretches that have ended.
-    invariant every other in 0..is_cut.size {
-      if is_cut[other] { deserves_cut(offsets, limit, other) }
-    }
-
-    invariant every last in 0..min(gap + 1, offsets.size) {
-      every first in 0..last {
-        if offsets[last] - offsets[first] > limit {
-          any other in first..last { is_cut[other] }
-        }
-      }
-    }
+    // The cuts so far are all needed, and are enough for the stretches that have ended.
+    invariant are_needed(offsets, is_cut, limit)
+    invariant cuts_all_wide(offsets, is_cut, limit, gap)
 
     // A tie goes to a gap that's already cut, or else to the later one, which keeps pieces full.
     while candidates.last() is some(rival) {
       decreases candidates.size
-      invariant are_leaders(offsets, candidates.items(), start, gap)
-      invariant every other in after_last(candidates.items(), start)..gap {
-        offsets[other + 1] - offsets[other] <= offsets[gap + 1] - offsets[gap]
-      }
+      invariant are_leaders(offsets, is_cut, candidates.items(), start, gap)
+      invariant follow_cuts(candidates.items(), is_cut, gap)
+      invariant wins(offsets, is_cut, gap, after_last(candidates.items(), start), gap + 1)
 
       lead = width(offsets, rival) - width(offsets, gap)
       if lead > 0 or (lead == 0 and is_cut[rival]) { break }
       candidates.pop_back()
     }
 
+    proof joins_leaders(offsets, is_cut, candidates.items(), start, gap)
     candidates.push_back(gap)
 
     // Drop the gaps that come before the shortest stretch that ends here and is too wide.
     end = offsets[gap + 1]
     while end - offsets[candidates[0] + 1] > limit {
       decreases candidates.size
-      invariant are_leaders(offsets, candidates.items(), start, gap + 1)
+      invariant are_leaders(offsets, is_cut, candidates.items(), start, gap + 1)
+      invariant follow_cuts(candidates.items(), is_cut, gap)
       invariant candidates.size > 0 and after_last(candidates.items(), start) == gap + 1
+      invariant 0 <= start <= gap and (start == 0 or end - offsets[start] > limit)
 
       spec start = candidates[0] + 1
       candidates.pop_front()
     }
 
-    prove is_widest(offsets, candidates[0], start, gap + 1)
-    if end - offsets[0] > limit { is_cut[candidates[0]] = true }
-
-    // Any stretch that ends here and is too wide has the gap that was just cut.
-    prove every first in 0..gap + 1 {
-      if end - offsets[first] > limit { first <= candidates[0] <= gap and is_cut[candidates[0]] }
+    spec before = is_cut
+    prove leads(offsets, is_cut, candidates[0], start, gap + 1)
+    if end - offsets[0] > limit {
+      is_cut[candidates[0]] = true
+      proof cut_keeps_leaders(offsets, before, is_cut, candidates.items(), start, gap + 1)
+      proof cut_is_needed(offsets, before, is_cut, limit, candidates[0], start, gap + 1)
+      proof cut_is_enough(offsets, before, is_cut, limit, candidates[0], start, gap)
     }
   }
 
   is_cut
 }
 
-spec fn after_last(gaps: [Size], start: Int) -> Int {
-  if gaps.size == 0 { start } else { gaps[gaps.size - 1] + 1 }
-}
+// Only one choice of cuts meets the claims of `choose_cuts`, so they catch any other answer.
+pub proof fn cuts_are_unique(offsets: [Distance], limit: Distance, a: [Bool], b: [Bool]) {
+  require a.size == max(offsets.size - 1, 0), b.size == a.size
+  require are_needed(offsets, a, limit), cuts_all_wide(offsets, a, limit, a.size)
+  require are_needed(offsets, b, limit), cuts_all_wide(offsets, b, limit, b.size)
 
-// True if each of the gaps is the widest of those that follow the one before it, up to `end`.
-spec fn are_leaders(offsets: [Distance], gaps: [Size], start: Int, end: Int) -> Bool {
-  every at, gap in gaps {
-    start <= gap and is_widest(offsets, gap, if at == 0 { start } else { gaps[at - 1] + 1 }, end)
-  }
+  claim a == b
+
+  first_cuts_agree(offsets, a, b, limit, a.size)
 }

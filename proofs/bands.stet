@@ -21,6 +21,21 @@ proof fn cuts_make_borders(offsets: [Distance], cuts: [Bool], borders: [Border])
   }
 }
 
+proof fn cut_divides_bands(
+  bands: Bands,
+  offsets: [Distance],
+  cuts: [Bool],
+  gap: Int,
+  a: Position,
+  b: Position,
+) {
+  require offsets.is_sorted(), cuts.size == offsets.size - 1, 0 <= gap < cuts.size
+  require match_cuts(bands.borders, offsets, cuts)
+  require a == bands.origin + offsets[gap], b == bands.origin + offsets[gap + 1]
+
+  claim cuts[gap] == (bands.index_of(a) != bands.index_of(b))
+}
+
 proof fn band_has_center(bands: Bands, centers: [Position], band: Int) {
   require bands.has_borders_between(centers), 0 <= band <= bands.borders.size
   require any center in centers { bands.index_of(center) == 0 }

@@ -1,0 +1,177 @@
+// The steps that show that one pass makes just the cuts that the rule asks for.
+
+part of gaps
+
+spec fn after_last(gaps: [Size], start: Int) -> Int {
+  if gaps.size == 0 { start } else { gaps[gaps.size - 1] + 1 }
+}
+
+// True if a later gap doesn't take this one's place.
+spec fn holds_off(offsets: [Distance], cuts: [Bool], gap: Int, later: Int) -> Bool {
+  is_narrower(offsets, later, gap) or (cuts[gap] and not is_narrower(offsets, gap, later))
+}
+
+// This is like `wins`, but a gap that's already cut keeps its lead over later ones that tie.
+spec fn leads(offsets: [Distance], cuts: [Bool], gap: Int, first: Int, last: Int) -> Bool {
+  is_widest(offsets, gap, first, last) and last <= cuts.size and every other in first..last {
+    if (other > gap and not cuts[gap]) or (other < gap and cuts[other]) {
+      is_narrower(offsets, other, gap)
+    }
+  }
+}
+
+// True if each of the gaps leads those that follow the one before it, up to `end`.
+spec fn are_leaders(offsets: [Distance], cuts: [Bool], gaps: [Size], start: Int, end: Int) -> Bool {
+  every at, gap in gaps {
+    start <= gap and leads(offsets, cuts, gap, if at == 0 { start } else { gaps[at - 1] + 1 }, end)
+  }
+}
+
+// True if no cut so far comes after one of the gaps, or after `end`.
+spec fn follow_cuts(gaps: [Size], cuts: [Bool], end: Int) -> Bool {
+  every other, is_cut in cuts {
+    if is_cut {
+      other < end and every gap in gaps { other <= gap }
+    }
+  }
+}
+
+proof fn leaders_ascend(
+  offsets: [Distance],
+  cuts: [Bool],
+  gaps: [Size],
+  start: Int,
+  end: Int,
+  earlier: Int,
+  later: Int,
+) {
+  require are_leaders(offsets, cuts, gaps, start, end), 0 <= earlier <= later < gaps.size
+  decreases later
+
+  claim gaps[earlier] <= gaps[later]
+
+  if earlier < later {
+    leaders_ascend(offsets, cuts, gaps, start, end, earlier, later - 1)
+  }
+}
+
+proof fn joins_leaders(offsets: [Distance], cuts: [Bool], gaps: [Size], start: Int, gap: Size) {
+  require are_leaders(offsets, cuts, gaps, start, gap), start <= gap
+  require wins(offsets, cuts, gap, after_last(gaps, start), gap + 1)
+  require if gaps.size > 0 { holds_off(offsets, cuts, gaps[gaps.size - 1], gap) }
+
+  claim are_leaders(offsets, cuts, gaps + [gap], start, gap + 1)
+
+  prove every at, leader in gaps {
+    leads(offsets, cuts, leader, if at == 0 { start } else { gaps[at - 1] + 1 }, gap + 1)
+  } by {
+    leaders_ascend(offsets, cuts, gaps, start, gap, at, gaps.size - 1)
+  }
+}
+
+proof fn cut_keeps_leaders(
+  offsets: [Distance],
+  before: [Bool],
+  cuts: [Bool],
+  gaps: [Size],
+  start: Int,
+  end: Int,
+) {
+  require are_leaders(offsets, before, gaps, start, end), follow_cuts(gaps, before, end - 1)
+  require gaps.size > 0, gaps[0] < before.size, cuts == before.with_item_at(gaps[0], true)
+
+  claim are_leaders(offsets, cuts, gaps, start, end)
+  claim follow_cuts(gaps, cuts, end)
+
+  prove every at, gap in gaps { gaps[0] <= gap } by {
+    leaders_ascend(offsets, before, gaps, start, end, 0, at)
+  }
+}
+
+proof fn cut_is_needed(
+  offsets: [Distance],
+  before: [Bool],
+  cuts: [Bool],
+  limit: Int,
+  cut: Int,
+  start: Int,
+  end: Int,
+) {
+  require are_needed(offsets, before, limit), leads(offsets, before, cut, start, end)
+  require offsets[end] - offsets[start] > limit, cuts == before.with_item_at(cut, true)
+  require every other, is_cut in before {
+    if is_cut { other <= cut }
+  }
+
+  claim are_needed(offsets, cuts, limit)
+
+  prove needs_cut(offsets, before, limit, cut)
+  prove every gap, is_cut in cuts {
+    if is_cut { needs_cut(offsets, cuts, limit, gap) }
+  } by {
+    need_ignores_later_cuts(offsets, before, cuts, limit, gap)
+  }
+}
+
+proof fn need_ignores_later_cuts(
+  offsets: [Distance],
+  before: [Bool],
+  cuts: [Bool],
+  limit: Int,
+  gap: Int,
+) {
+  require needs_cut(offsets, before, limit, gap), gap < cuts.size, cuts.size == before.size
+  require every other in 0..gap { cuts[other] == before[other] }
+
+  claim needs_cut(offsets, cuts, limit, gap)
+}
+
+// The new cut is a widest gap of each stretch that ends with this gap, unless an earlier cut is.
+proof fn cut_is_enough(
+  offsets: [Distance],
+  before: [Bool],
+  cuts: [Bool],
+  limit: Distance,
+  cut: Int,
+  start: Int,
+  gap: Int,
+) {
+  require offsets.is_sorted(), is_widest(offsets, cut, start, gap + 1), gap < before.size
+  require offsets[gap + 1] - offsets[cut + 1] <= limit < offsets[gap + 1] - offsets[start]
+  require cuts_all_wide(offsets, before, limit, gap), cuts == before.with_item_at(cut, true)
+
+  claim cuts_all_wide(offsets, cuts, limit, gap + 1)
+
+  prove cuts_all_wide(offsets, cuts, limit, gap)
+  prove every first in 0..gap + 1 {
+    if offsets[gap + 1] - offsets[first] > limit { cuts_widest(offsets, cuts, first, gap + 1) }
+  } by {
+    prove first <= cut and cuts[cut]
+    prove if offsets[gap] - offsets[first] <= limit { is_widest(offsets, cut, first, gap + 1) }
+    prove if offsets[gap] - offsets[first] > limit { cuts_widest(offsets, cuts, first, gap) }
+    cases is_widest(offsets, cut, first, gap + 1)
+  }
+}
+
+proof fn needed_cut_is_made(offsets: [Distance], a: [Bool], b: [Bool], limit: Int, gap: Int) {
+  require 0 <= gap < a.size, b.size == a.size, every earlier in 0..gap { a[earlier] == b[earlier] }
+  require needs_cut(offsets, a, limit, gap), cuts_all_wide(offsets, b, limit, b.size)
+
+  claim b[gap]
+}
+
+proof fn first_cuts_agree(offsets: [Distance], a: [Bool], b: [Bool], limit: Int, count: Int) {
+  require 0 <= count <= a.size, b.size == a.size
+  require are_needed(offsets, a, limit), cuts_all_wide(offsets, a, limit, a.size)
+  require are_needed(offsets, b, limit), cuts_all_wide(offsets, b, limit, b.size)
+  decreases count
+
+  claim every gap in 0..count { a[gap] == b[gap] }
+
+  if count > 0 {
+    last = count - 1
+    first_cuts_agree(offsets, a, b, limit, last)
+    if a[last] { needed_cut_is_made(offsets, a, b, limit, last) }
+    if b[last] { needed_cut_is_made(offsets, b, a, limit, last) }
+  }
+}
