@@ -175,6 +175,9 @@ pub fn grid<T: Ordered + Copy>(
   }
 
   proof items_are_entries(gridded, found, items)
+
+  // The proof passes without this step, but takes much longer.
+  proof columns_are_counted(gridded, items, column_bands)
   proof columns_are_filled(gridded, items, column_bands)
   proof column_flags_are_exact(gridded, items, column_bands)
   Grid { rows: gridded, column_count: column_bands.count }

@@ -59,6 +59,19 @@ proof fn rows_line_up<T: Copy>(
   claim line_up(row, other, tolerance)
 }
 
+proof fn columns_are_counted<T: Copy>(
+  gridded: [List<GridEntry<T>>],
+  items: [Item<T>],
+  axis: Bands,
+) {
+  require every row in gridded { has_columns(row, items, axis) }
+  require every item in items { axis.index_of(item.x.center()) < axis.count }
+
+  claim every row in gridded {
+    every entry in row { entry.column < axis.count }
+  }
+}
+
 proof fn columns_are_filled<T: Copy>(gridded: [List<GridEntry<T>>], items: [Item<T>], axis: Bands) {
   require shows_all(gridded, items), every row in gridded { has_columns(row, items, axis) }
   require every column in 0..axis.count {
