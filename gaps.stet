@@ -100,7 +100,6 @@ pub fn choose_cuts(offsets: [Distance], limit: Distance) -> List<Bool> {
   spec var start = 0  // Where that stretch starts.
 
   for gap in 0..is_cut.size {
-    invariant is_cut.size == max(offsets.size - 1, 0)
     invariant 0 <= start <= gap and (start == 0 or offsets[gap] - offsets[start] > limit)
     invariant are_leaders(offsets, is_cut, candidates.items(), start, gap)
     invariant follow_cuts(candidates.items(), is_cut, gap)
@@ -114,8 +113,6 @@ pub fn choose_cuts(offsets: [Distance], limit: Distance) -> List<Bool> {
     while candidates.last() is some(rival) {
       decreases candidates.size
       invariant are_leaders(offsets, is_cut, candidates.items(), start, gap)
-      invariant follow_cuts(candidates.items(), is_cut, gap)
-      invariant wins(offsets, is_cut, gap, after_last(candidates.items(), start), gap + 1)
 
       lead = width(offsets, rival) - width(offsets, gap)
       if lead > 0 or (lead == 0 and is_cut[rival]) { break }
@@ -130,16 +127,13 @@ pub fn choose_cuts(offsets: [Distance], limit: Distance) -> List<Bool> {
     while end - offsets[candidates[0] + 1] > limit {
       decreases candidates.size
       invariant are_leaders(offsets, is_cut, candidates.items(), start, gap + 1)
-      invariant follow_cuts(candidates.items(), is_cut, gap)
       invariant candidates.size > 0 and after_last(candidates.items(), start) == gap + 1
-      invariant 0 <= start <= gap and (start == 0 or end - offsets[start] > limit)
 
       spec start = candidates[0] + 1
       candidates.pop_front()
     }
 
     spec before = is_cut
-    prove leads(offsets, is_cut, candidates[0], start, gap + 1)
     if end - offsets[0] > limit {
       is_cut[candidates[0]] = true
       proof cut_keeps_leaders(offsets, before, is_cut, candidates.items(), start, gap + 1)

@@ -95,19 +95,7 @@ pub proof fn follows_shift(centers: [Position], moved: [Position], shift: i128, 
     )
     prove identical(Bands.new(moved, limit).borders, Bands.new(centers, limit).borders)
     prove Bands.new(moved, limit).origin == Bands.new(centers, limit).origin + shift
-    prove every at, center in centers {
-      Bands.new(moved, limit).index_of(moved[at]) == Bands.new(centers, limit).index_of(center)
-    } by {
-      index_follows_shift(Bands.new(centers, limit), Bands.new(moved, limit), center, moved[at])
-    }
   }
-}
-
-proof fn index_follows_shift(bands: Bands, moved: Bands, center: Position, moved_center: Position) {
-  require identical(moved.borders, bands.borders),
-    moved_center - moved.origin == center - bands.origin
-
-  claim moved.index_of(moved_center) == bands.index_of(center)
 }
 
 proof fn sorting_follows_shift(centers: [Position], moved: [Position], shift: i128) {
@@ -117,7 +105,6 @@ proof fn sorting_follows_shift(centers: [Position], moved: [Position], shift: i1
 
   left = moved.sorted().map(center => center + 0)
   right = centers.sorted().map(center => center + shift)
-  prove identical(moved.map(center => center + 0), centers.map(center => center + shift))
   permutation_sorted(left, right, (a, b) => a < b)
 }
 

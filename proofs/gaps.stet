@@ -82,10 +82,6 @@ proof fn cut_keeps_leaders(
 
   claim are_leaders(offsets, cuts, gaps, start, end)
   claim follow_cuts(gaps, cuts, end)
-
-  prove every at, gap in gaps { gaps[0] <= gap } by {
-    leaders_ascend(offsets, before, gaps, start, end, 0, at)
-  }
 }
 
 proof fn cut_is_needed(
@@ -105,7 +101,6 @@ proof fn cut_is_needed(
 
   claim are_needed(offsets, cuts, limit)
 
-  prove needs_cut(offsets, before, limit, cut)
   prove every gap, is_cut in cuts {
     if is_cut { needs_cut(offsets, cuts, limit, gap) }
   } by {
@@ -153,13 +148,6 @@ proof fn cut_is_enough(
   }
 }
 
-proof fn needed_cut_is_made(offsets: [Distance], a: [Bool], b: [Bool], limit: Int, gap: Int) {
-  require 0 <= gap < a.size, b.size == a.size, every earlier in 0..gap { a[earlier] == b[earlier] }
-  require needs_cut(offsets, a, limit, gap), cuts_all_wide(offsets, b, limit, b.size)
-
-  claim b[gap]
-}
-
 proof fn first_cuts_agree(offsets: [Distance], a: [Bool], b: [Bool], limit: Int, count: Int) {
   require 0 <= count <= a.size, b.size == a.size
   require are_needed(offsets, a, limit), cuts_all_wide(offsets, a, limit, a.size)
@@ -171,7 +159,5 @@ proof fn first_cuts_agree(offsets: [Distance], a: [Bool], b: [Bool], limit: Int,
   if count > 0 {
     last = count - 1
     first_cuts_agree(offsets, a, b, limit, last)
-    if a[last] { needed_cut_is_made(offsets, a, b, limit, last) }
-    if b[last] { needed_cut_is_made(offsets, b, a, limit, last) }
   }
 }

@@ -12,8 +12,6 @@ proof fn settling_ignores_order<T: Copy>(
 
   claim identical(settle(shuffled.map(side), tolerance), settle(items.map(side), tolerance))
 
-  permutation_map(shuffled, items, side)
-  permutation_map(shuffled.map(side), items.map(side), extent => extent.center())
   bands.ignores_order(
     items.map(side).map(extent => extent.center()),
     shuffled.map(side).map(extent => extent.center()),
@@ -61,11 +59,7 @@ proof fn settling_follows_shift(
   if extents.size > 0 {
     centers = extents.map(extent => extent.center())
     moved_centers = moved.map(extent => extent.center())
-    prove moved[0].start == extents[0].start + shift
     bands.follows_shift(centers, moved_centers, 2 * shift, 2 * tolerance)
-    prove every at, extent in extents { agree(axis, extent, moved_axis, moved[at]) } by {
-      prove moved_axis.index_of(moved_centers[at]) == axis.index_of(centers[at])
-    }
   }
 }
 
@@ -128,7 +122,6 @@ proof fn row_follows_shift<T: Ordered + Copy>(
   // Floats can tie without being the same, so it matters that the sort is stable.
   ties_follow_shift(items_of(row), in_band(items, axis, number), dx, dy)
   prove identical(moved, items.map(item => shifted(item, dx, dy)))
-  prove keeps_ties(expected, in_band(moved, moved_axis, number), reads_before)
   stable_sorts_agree(items_of(other), expected, in_band(moved, moved_axis, number), reads_before)
 }
 
@@ -243,9 +236,6 @@ proof fn columns_follow_shift<T: Copy>(
   require flags_shared_cells(row), flags_shared_cells(other)
 
   claim is_shifted_grid_row(row, other, dx, dy)
-
-  prove every at, entry in row { agree(axis, entry.item.x, moved_axis, other[at].item.x) }
-  prove every at, entry in row { other[at].column == entry.column }
 }
 
 proof fn settling_keeps_group(

@@ -2,36 +2,47 @@
 // Ints, text and floats. One use is enough to have a law proved for all arguments of that type,
 // along with the functions that it calls. `stet prove -v` lists the types for each claim.
 //
-// The claims here say little, but a lemma with no claim doesn't count as a use.
+// The claims here say little, but a lemma with no claim doesn't count as a use. Each step needs its
+// comment, or `stet prove --prune` would remove it.
 
 part of ragged
 
 internal proof fn use_ints(entry: GridEntry<Int>) {
   claim grid([entry.item], 0, 0).cell(-1, 0).is_empty()
 
+  // Shifts, and whole lines and columns.
   use_laws(entry)
+
+  // Shuffles, of rows too.
   grid_ignores_order([entry.item], [entry.item], 0, 0)
 }
 
 internal proof fn use_text(entry: GridEntry<Text>) {
   claim grid([entry.item], 0, 0).cell(-1, 0).is_empty()
 
+  // Shifts, and whole lines and columns.
   use_laws(entry)
+
+  // Shuffles, of rows too.
   grid_ignores_order([entry.item], [entry.item], 0, 0)
 }
 
-// Floats have their own law about shuffles, in floats.stet.
 internal proof fn use_floats(entry: GridEntry<F64>) {
   claim grid([entry.item], 0, 0).cell(-1, 0).is_empty()
 
+  // Floats have their own law about shuffles, in floats.stet.
   use_laws(entry)
 }
 
 proof fn use_laws<T: Ordered + Copy>(entry: GridEntry<T>) {
   item = entry.item
-  x = item.x.center()
-  y = item.y.center()
+
+  // Shifts, of rows too.
   grid_ignores_shift([item], [item], 0, 0, 0, 0)
-  rows_keep_lines_whole([item], 0, y, y, 0, item, item)
-  grid_keeps_columns_whole([item], 0, 0, x, x, 0, entry, entry)
+
+  // Whole lines.
+  rows_keep_lines_whole([item], 0, item.y.center(), item.y.center(), 0, item, item)
+
+  // Whole columns.
+  grid_keeps_columns_whole([item], 0, 0, item.x.center(), item.x.center(), 0, entry, entry)
 }
