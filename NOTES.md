@@ -15,7 +15,7 @@
 1. Every item is in exactly one row.
 2. No row's centers spread wider than the tolerance.
 3. Items with equal centers always share a row.
-4. Shuffling the input never changes the rows.
+4. Shuffling the input never changes the rows. NaNs and signed zeros have their own rule, below.
 5. Shifting everything by the same amount never changes the rows.
 6. Rows read from top to bottom, and each reads from left to right.
 7. A row is only split when it's too tall, and then at its widest gap.

@@ -64,28 +64,37 @@ A call takes O(n log n) time and O(n) memory. A grid of a million items took 0.4
 depending on their shape.
 
 ## What's proved
-The proofs are checked for items whose values are Ints, at any positions and any tolerance.
-- Every item comes back in exactly one row, and no row is empty.
-- No row's centers spread wider than the tolerance.
-- Each row's centers are all above the next row's, so items with equal centers share a row. Within a
-  row, centers go from left to right.
-- Shuffling the input changes nothing that `rows` returns. Shifting every item by the same amount
-  changes only the items' own extents.
-- A line isn't broken up if it fits the tolerance, and no gap inside it is as wide as the gaps above
-  and below it. The step that picks where to split only ever picks the widest gap of a stretch that's
-  too tall.
-- `straddles_rows` and `shares_cell` are set exactly when they're true.
-- A grid has the same rows as `rows` gives. No column's centers spread wider than its tolerance, and
-  each column's are all left of the next's. `cell` returns exactly the entries in that cell.
+The proofs are checked for items whose values are `Int`, `Text` or `F64`, at any positions and any
+tolerance.
+- Every item comes back in exactly one row, and a grid has the same rows as `rows` gives.
+- No row or column is empty, and none has centers that spread wider than its tolerance.
+- Each row's centers are all above the next row's, and each column's are all left of the next
+  column's. So items with equal centers share a row or a column.
+- Within a row, centers go from left to right. Items whose centers have the same x go by the higher
+  center, then the wider, then the taller, and then the lesser value, with NaNs last.
+- A line or a column isn't broken up if it fits the tolerance, and no gap inside it is as wide as the
+  gaps on either side of it.
+- Any stretch of centers that spreads wider than the tolerance is split at one of its widest gaps. A
+  gap is only split if it's the last of the widest in such a stretch, and none of the others that tie
+  with it there is split. Just one way of splitting meets both rules. This is proved of the step that
+  settles one axis, and rows and columns are proved to follow that step.
+- Shifting every item by the same amount changes only the items' own extents, in `rows` and in `grid`.
+- With Ints or text, shuffling the input changes nothing that `rows` or `grid` returns. With floats,
+  all it can do to the rows is trade one NaN for another, or 0.0 for -0.0, at the very same extents.
+  No claim compares the columns of shuffled floats.
+- `straddles_rows`, `straddles_columns` and `shares_cell` are set exactly when they're true.
+- `cell` returns exactly the entries in that cell, and `Extent.between` has the two edges it was given.
 - `rows` and `grid` always finish, and neither they nor `cell` can panic, given enough memory.
 
 ## What's only tested
-These are compared with a slow, plain model, on generated pages:
-- which gap is split when several are the widest, and the order of items whose centers have the same x
-- where columns are split, that none is empty, and that they ignore shuffles and shifts
-- `straddles_columns`
+- That those two rules for splitting give the same answer as splitting at the widest gap, again and
+  again. A slow model does it that way, and is compared with the package on generated pages.
+- That NaNs, and 0.0 and -0.0, keep the input's order at one spot.
+- Values of other types. There are examples with a NaN inside a tuple, and inside a record's list.
+- That the instructions and the example at the top of this page work in a new project.
 
-Values other than Ints only have example tests, with text and floats. The running time is only measured.
+The running time is only measured.
 
-A negative tolerance, or an `Extent { start, end }` that ends before it starts, is checked where the
-caller makes it, and panics there.
+## What's checked at run time
+A negative tolerance, or an `Extent` that's built or changed to end before it starts, panics where the
+caller makes it. Tests show that each of these is refused.
