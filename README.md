@@ -61,7 +61,8 @@ stamp or a wide heading does. It still belongs to just one, the one that its own
   equal but can be told apart, such as 0.0 and -0.0, keep the input's order too.
 
 A call takes O(n log n) time and O(n) memory. A grid of a million items took 0.4 to 2.3 seconds,
-depending on their shape.
+depending on their shape. Each value is also copied a few times. One that has the same extents as
+another is read in full, once, to look for a NaN.
 
 ## What's proved
 The proofs are checked for items whose values are `Int`, `Text` or `F64`, at any positions and any

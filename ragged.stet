@@ -6,7 +6,8 @@
 
 pub module
 
-part laws, floats, proofs/ragged, proofs/grid, proofs/laws, proofs/floats, proofs/values
+part order, laws, floats
+part proofs/order, proofs/ragged, proofs/grid, proofs/laws, proofs/floats, proofs/values
 
 import ./bands { Bands, Position }
 import ./gaps { Distance }
@@ -115,17 +116,6 @@ pub fn rows<T: Ordered + Copy>(items: [Item<T>], tolerance: Tolerance) -> List<L
   found
 }
 
-fn read_across<T: Ordered + Copy>(row: [Item<T>], row_bands: Bands) -> List<RowEntry<T>> {
-  claim is_permutation(items_of(result), row)
-  claim items_of(result).sorted(reads_before) and keeps_ties(items_of(result), row, reads_before)
-  claim every entry in result { entry.straddles_rows == straddles(entry.item.y, row_bands) }
-
-  var ordered = copy row
-  proof order_is_valid(row)
-  ordered.sort_with(reads_before)
-  ordered.map(item => RowEntry { item, straddles_rows: straddles(item.y, row_bands) })
-}
-
 // Makes the same rows as `rows` does, and bands the items into columns too, from left to right.
 pub fn grid<T: Ordered + Copy>(
   items: [Item<T>],
@@ -226,19 +216,6 @@ fn straddles(extent: Extent, axis: Bands) -> Bool {
   axis.is_overrun(axis.index_of(extent.center()), 2 * i128(extent.start), 2 * i128(extent.end))
 }
 
-// The order within a row. Only equal items tie, so the input's order never shows through.
-fn reads_before<T: Ordered + Copy>(a: Item<T>, b: Item<T>) -> Bool {
-  if a.x.center() != b.x.center() { return a.x.center() < b.x.center() }
-  if a.y.center() != b.y.center() { return a.y.center() < b.y.center() }
-  if a.x.start != b.x.start { return a.x.start < b.x.start }
-  if a.y.start != b.y.start { return a.y.start < b.y.start }
-
-  // A value that holds a NaN goes last. Comparing it would make the whole sort inconsistent.
-  is_comparable(a.value) and (a.value < b.value or not is_comparable(b.value))
-}
-
-fn is_comparable<T: Ordered>(value: T) -> Bool { value == value }
-
 // The terms that the claims use.
 
 spec fn twice_center(extent: Extent) -> Int { extent.start + extent.end }
@@ -268,7 +245,7 @@ spec fn breaks_ties<T: Ordered + Copy>(row: [RowEntry<T>]) -> Bool {
       a = row[left].item
       b = row[right].item
       if a.x == b.x and a.y == b.y {
-        a.value <= b.value or b.value != b.value
+        b.value != b.value or (a.value == a.value and not (b.value < a.value))
       } else if twice_center(a.x) == twice_center(b.x) {
         (twice_center(a.y), -length(a.x), -length(a.y))
           < (twice_center(b.y), -length(b.x), -length(b.y))

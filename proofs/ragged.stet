@@ -36,10 +36,6 @@ spec fn are_rows<T: Ordered + Copy>(
   every number, row in found { is_row(row, items, axis, number) }
 }
 
-proof fn order_is_valid<T: Ordered + Copy>(items: [Item<T>]) {
-  claim is_strict_weak_order(items, reads_before)
-}
-
 proof fn none_is_lost<T: Ordered + Copy>(
   found: [List<RowEntry<T>>],
   items: [Item<T>],
