@@ -1,5 +1,6 @@
 #!/bin/sh
 # An importer proves again whatever it relies on, and may assume less than the package does.
+# So this uses each public law from a new project.
 set -eu
 
 package=$PWD
@@ -11,17 +12,68 @@ cd "$project/reader"
 stet add "$package" local/ragged
 
 cat > src/main.stet <<'END'
-import local/ragged { Item }
+must not panic
 
-pub proof fn ignores_order(items: [Item<Text>], shuffled: [Item<Text>]) {
-  require is_permutation(shuffled, items)
+import local/ragged { Extent, Item, Tolerance }
 
-  claim identical(ragged.rows(shuffled, 5), ragged.rows(items, 5))
+// A type that the package has never seen.
+pub data Word { text: Text, page: Int }
 
-  ragged.rows_ignore_order(items, shuffled, 5)
+Word is Ordered
+
+pub fn read_all(items: [Item<(Word, F64)>], down: Tolerance) -> List<Item<(Word, F64)>> {
+  claim is_permutation(result, items)
+
+  ragged.rows(items, down).flat_map(row => row.map(entry => entry.item))
 }
 
-fn main() {}
+pub proof fn ignores_order(
+  items: [Item<Word>],
+  shuffled: [Item<Word>],
+  down: Tolerance,
+  across: Tolerance,
+) {
+  require is_permutation(shuffled, items)
+
+  claim identical(ragged.rows(shuffled, down), ragged.rows(items, down))
+  claim identical(ragged.grid(shuffled, down, across), ragged.grid(items, down, across))
+
+  ragged.rows_ignore_order(items, shuffled, down)
+  ragged.grid_ignores_order(items, shuffled, down, across)
+}
+
+spec fn is_moved(extent: Extent, moved: Extent, shift: Int) -> Bool {
+  moved.start == extent.start + shift and moved.end == extent.end + shift
+}
+
+pub proof fn ignores_shift(
+  items: [Item<Word>],
+  moved: [Item<Word>],
+  dx: Int,
+  dy: Int,
+  down: Tolerance,
+  across: Tolerance,
+) {
+  require moved.size == items.size
+  require every at, item in items {
+    moved[at].value == item.value
+      and is_moved(item.x, moved[at].x, dx)
+      and is_moved(item.y, moved[at].y, dy)
+  }
+
+  claim ragged.rows(moved, down).size == ragged.rows(items, down).size
+  claim ragged.grid(moved, down, across).column_count
+    == ragged.grid(items, down, across).column_count
+
+  ragged.rows_ignore_shift(items, moved, dx, dy, down)
+  ragged.grid_ignores_shift(items, moved, dx, dy, down, across)
+}
+
+fn main() { Console.print("{read_all([], 0).size} {ragged.grid<Word>([], 0, 0).cell(0, 0).size}") }
 END
+
+for law in $(sed -n 's/^pub proof fn \([a-z_]*\).*/\1/p' "$package/laws.stet"); do
+  grep -q "ragged\.$law(" src/main.stet || { echo "This script has to use $law."; exit 1; }
+done
 
 stet prove
