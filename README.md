@@ -87,12 +87,16 @@ tolerance.
 - `cell` returns exactly the entries in that cell, and `Extent.between` has the two edges it was given.
 - `rows` and `grid` always finish, and neither they nor `cell` can panic, given enough memory.
 
+Your own proofs can cite the `pub` laws in laws.stet, which are then proved again for your type of value.
+Those about shuffles aren't proved if it holds a float or a list.
+
 ## What's only tested
 - That those two rules for splitting give the same answer as splitting at the widest gap, again and
   again. A slow model does it that way, and is compared with the package on generated pages.
 - That NaNs, and 0.0 and -0.0, keep the input's order at one spot.
 - Values of other types. There are examples with a NaN inside a tuple, and inside a record's list.
-- That the instructions and the example at the top of this page work in a new project.
+- That the instructions and the example at the top of this page work in a new project, and that its
+  proofs can use each `pub` law for a record of its own.
 
 The running time is only measured.
 

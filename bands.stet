@@ -23,6 +23,9 @@ spec fn are_in_order(borders: [Border]) -> Bool {
 
 // The centers may be in any order, and may repeat.
 pub fn Bands.new(centers: [Position], limit: Distance) -> Bands {
+  claim never panics
+  claim terminates
+
   // Each center has a band, and each band has a center.
   claim every center in centers { result.index_of(center) < result.count }
   claim every band in 0..result.count {

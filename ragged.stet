@@ -209,6 +209,10 @@ pub fn Grid.cell(self, row: Int, column: Int) -> [GridEntry<T>] {
 }
 
 fn settle(extents: [Extent], tolerance: Tolerance) -> Bands {
+  // An importer's proofs can't just suppose that this returns.
+  claim never panics
+  claim terminates
+
   Bands.new(extents.map(extent => extent.center()), 2 * i128(tolerance))
 }
 

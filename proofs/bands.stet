@@ -62,7 +62,7 @@ pub proof fn overrun_is_exact(
 }
 
 pub proof fn ignores_order(centers: [Position], shuffled: [Position], limit: Distance) {
-  require is_permutation(shuffled, centers)
+  require is_permutation(shuffled, centers), centers.size <= Size.max_items()
 
   claim identical(Bands.new(shuffled, limit), Bands.new(centers, limit))
 
@@ -75,6 +75,7 @@ pub spec fn Bands.is_shifted_to(self, moved: Bands, shift: Int) -> Bool {
 
 pub proof fn follows_shift(centers: [Position], moved: [Position], shift: i128, limit: Distance) {
   require moved.size == centers.size, every at, center in centers { moved[at] == center + shift }
+  require centers.size <= Size.max_items()
 
   claim Bands.new(moved, limit).count == Bands.new(centers, limit).count
   claim every at, center in centers {
@@ -100,6 +101,7 @@ pub proof fn follows_shift(centers: [Position], moved: [Position], shift: i128, 
 
 proof fn sorting_follows_shift(centers: [Position], moved: [Position], shift: i128) {
   require moved.size == centers.size, every at, center in centers { moved[at] == center + shift }
+  require centers.size <= Size.max_items()
 
   claim every at in 0..centers.size { moved.sorted()[at] == centers.sorted()[at] + shift }
 

@@ -8,7 +8,7 @@ proof fn settling_ignores_order<T: Copy>(
   tolerance: Tolerance,
   side: fn(Item<T>) -> Extent,
 ) {
-  require is_permutation(shuffled, items)
+  require is_permutation(shuffled, items), items.size <= Size.max_items()
 
   claim identical(settle(shuffled.map(side), tolerance), settle(items.map(side), tolerance))
 
@@ -45,7 +45,7 @@ proof fn settling_follows_shift(
   shift: Int,
   tolerance: Tolerance,
 ) {
-  require moved.size == extents.size
+  require moved.size == extents.size, extents.size <= Size.max_items()
   require every at, extent in extents {
     moved[at].start == extent.start + shift and moved[at].end == extent.end + shift
   }
