@@ -82,7 +82,7 @@ tolerance.
 - Shifting every item by the same amount changes only the items' own extents, in `rows` and in `grid`.
 - With Ints or text, shuffling the input changes nothing that `rows` or `grid` returns. With floats,
   all it can do to the rows is trade one NaN for another, or 0.0 for -0.0, at the very same extents.
-  No claim compares the columns of shuffled floats.
+  The columns and flags stay the same.
 - `straddles_rows`, `straddles_columns` and `shares_cell` are set exactly when they're true.
 - `cell` returns exactly the entries in that cell, and `Extent.between` has the two edges it was given.
 - `rows` and `grid` always finish, and neither they nor `cell` can panic, given enough memory.

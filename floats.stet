@@ -36,6 +36,39 @@ internal proof fn floats_ignore_order(
   }
 }
 
+// Nor does it change a grid's columns, or the flags that come from them.
+internal proof fn float_columns_ignore_order(
+  items: [Item<F64>],
+  shuffled: [Item<F64>],
+  row_tolerance: Tolerance,
+  column_tolerance: Tolerance,
+) {
+  require is_permutation(shuffled, items)
+
+  spec before = grid(items, row_tolerance, column_tolerance)
+  spec after = grid(shuffled, row_tolerance, column_tolerance)
+
+  claim after.rows.size == before.rows.size and after.column_count == before.column_count
+  claim every number, row in before.rows { have_same_columns(row, after.rows[number]) }
+
+  floats_ignore_order(items, shuffled, row_tolerance)
+  settling_ignores_order(items, shuffled, column_tolerance, item => item.x)
+  plain = rows(items, row_tolerance)
+  other_plain = rows(shuffled, row_tolerance)
+  axis = settle(items.map(item => item.x), column_tolerance)
+  prove every number, row in before.rows { have_same_columns(row, after.rows[number]) } by {
+    columns_follow_extents(row, after.rows[number], plain[number], other_plain[number], axis)
+  }
+}
+
+spec fn have_same_columns(row: [GridEntry<F64>], other: [GridEntry<F64>]) -> Bool {
+  other.size == row.size and every at, entry in row {
+    other[at].column == entry.column
+      and other[at].straddles_columns == entry.straddles_columns
+      and other[at].shares_cell == entry.shares_cell
+  }
+}
+
 spec fn are_alike(row: [RowEntry<F64>], other: [RowEntry<F64>]) -> Bool {
   other.size == row.size and every at, entry in row {
     a = entry.item

@@ -32,3 +32,19 @@ proof fn sorts_agree(a: [Item<F64>], b: [Item<F64>]) {
   // With no ties left between different items, there's only one sorted order.
   permutation_sorted(a.map(item => canonical(item)), b.map(item => canonical(item)), reads_before)
 }
+
+proof fn columns_follow_extents(
+  row: [GridEntry<F64>],
+  other: [GridEntry<F64>],
+  plain: [RowEntry<F64>],
+  other_plain: [RowEntry<F64>],
+  axis: Bands,
+) {
+  require has_same_items(row, plain),
+    has_same_items(other, other_plain),
+    are_alike(plain, other_plain)
+  require every entry in row { is_placed_by(entry, axis) }, flags_shared_cells(row)
+  require every entry in other { is_placed_by(entry, axis) }, flags_shared_cells(other)
+
+  claim have_same_columns(row, other)
+}

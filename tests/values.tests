@@ -73,3 +73,23 @@ test "a NaN only goes last among items with the very same extents" {
   expect ragged.rows(items, 1).map(row => row.map(entry => entry.item.value.0).join(" "))
     == ["higher wider taller number nan"]
 }
+
+type Choice = Int where 0 <= it <= 3
+
+test "NaNs and signed zeros keep their rules in a row of both lone and shared spots" (
+  marks: List<(Choice, Choice, Choice)>,
+) {
+  items = marks.map(((value, left, right)) => Item {
+    value: [nan, 0.0, -0.0, -1.0][value],
+    x: Extent.between(left, right),
+    y: Extent.between(0, 9),
+  })
+
+  expected = items.sorted_by(item => {
+    (item.x.start + item.x.end, item.x.start, if item.value.is_nan() { 1.0 } else { item.value })
+  })
+
+  found = ragged.rows(items, 0).flat_map(row => row.map(entry => entry.item))
+  expect found.map(item => (item.x, item.value.bits()))
+    == expected.map(item => (item.x, item.value.bits()))
+}
