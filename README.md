@@ -54,8 +54,10 @@ stamp or a wide heading does. It still belongs to just one, the one that its own
 - **x grows to the right, and y downward.** Negate y for a PDF's coordinates, or x to read from right
   to left.
 - **Columns go by centers.** For text that's aligned on the left, give both ends of x as the left edge.
+  Such an item has no width, so it's never flagged as straddling columns.
 - **Values** have to be `Ordered`, as text, numbers and tuples are, since they decide between items
-  that have the same extents. For a record, say `Word is Ordered`, or use its index as the value.
+  that have the same extents. For a record, say `Word is Ordered`, or use its index as the value,
+  which leaves those items in your list's order.
 - **Values with floats** make the one exception to the rule that a shuffle changes nothing. Among items
   with the very same extents, values that hold a NaN go last, in the input's order. Values that are
   equal but can be told apart, such as 0.0 and -0.0, keep the input's order too.
@@ -88,7 +90,7 @@ tolerance.
 - `rows` and `grid` always finish, and neither they nor `cell` can panic, given enough memory.
 
 Your own proofs can cite the `pub` laws in laws.stet, which are then proved again for your type of value.
-Those about shuffles aren't proved if it holds a float or a list.
+Those about shuffles are refused if it holds a float, and may be if it holds a list.
 
 ## What's only tested
 - That those two rules for splitting give the same answer as splitting at the widest gap, again and
@@ -98,7 +100,7 @@ Those about shuffles aren't proved if it holds a float or a list.
 - That the instructions and the example at the top of this page work in a new project, and that its
   proofs can use each `pub` law for a record of its own.
 
-The running time is only measured.
+The running time isn't proved. Scripts try a million items, and large values at a crowded spot.
 
 ## What's checked at run time
 A negative tolerance, or an `Extent` that's built or changed to end before it starts, panics where the
