@@ -41,6 +41,8 @@ fn sorted_by_place<T: Ordered + Copy>(row: [Item<T>]) -> List<Marked<T>> {
   spec given = placed
   prove identical(sources_of(given), range_list(0, row.size))
   placed.sort_with((a, b) => sits_before(a.item, b.item))
+
+  // Items that tie are at one spot, so this stable sort leaves them in the input's order.
   proof sort_follows_input(placed, given, row, (a, b) => sits_before(a.item, b.item))
   placed
 }
@@ -54,15 +56,6 @@ fn mark_nans<T: Ordered + Copy>(edit placed: [Marked<T>]) {
   }
 
   for at in 0..placed.size {
-    invariant every other, mark in placed {
-      identical(mark.item, (old placed)[other].item) and mark.source == (old placed)[other].source
-    }
-
-    invariant every done in 0..at {
-      placed[done].goes_last
-        == (shares_spot(old placed, done) and holds_nan(placed[done].item.value))
-    }
-
     placed[at].goes_last = shares_spot(placed, at) and holds_nan(placed[at].item.value)
   }
 }

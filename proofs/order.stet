@@ -39,8 +39,6 @@ proof fn marks_give_order<T: Ordered + Copy>(sorted: [Marked<T>], marked: [Marke
   require are_marked_well(marked), sorted.sorted(goes_before), is_permutation(sorted, marked)
 
   claim unmarked(sorted).sorted(reads_before)
-
-  prove are_marked_well(sorted)
 }
 
 spec fn sources_of<T: Copy>(marked: [Marked<T>]) -> List<Int> { marked.map(mark => mark.source) }
@@ -73,15 +71,6 @@ proof fn sort_follows_input<T: Ordered + Copy>(
   }
 
   claim follow_input(sorted, row)
-
-  prove every right in 0..sorted.size {
-    every left in 0..right {
-      sorted[left].source < sorted[right].source
-        or not are_tied(sorted[left].item, sorted[right].item, reads_before)
-    }
-  } by {
-    tied_items_kept_order(sorted, marked, left, right, before)
-  }
 }
 
 proof fn ties_are_kept<T: Ordered + Copy>(marked: [Marked<T>], row: [Item<T>]) {

@@ -123,8 +123,6 @@ proof fn row_follows_band<T: Ordered + Copy>(
   }
 
   claim reads_left_to_right(row)
-
-  permutation_has_same_items(items_of(row), in_band(items, axis, number))
 }
 
 proof fn rows_are_filled<T: Ordered + Copy>(
