@@ -4,8 +4,8 @@ part proofs/bands
 
 import ./gaps { Distance }
 
-// A place on an axis, in half units, so that a center is always a whole number.
-pub type Position = i128 where -(1 << 64) <= it < 1 << 64
+// A place on an axis, in steps so small that a straightened center is always a whole number.
+pub type Position = i128 where -(1 << 75) <= it < 1 << 75
 
 // The gap between two bands, from the last center of one to the first center of the next.
 type Border { before: Distance, after: Distance }
@@ -130,7 +130,7 @@ pub fn Bands.index_of(self, center: Position) -> Size {
 }
 
 // True if `from..to` reaches past a center of some other band. Ending on one isn't enough.
-pub fn Bands.is_overrun(self, band: Size, from: Position, to: Position) -> Bool {
+pub fn Bands.is_overrun(self, band: Size, from: i128, to: i128) -> Bool {
   require band <= @borders.size
 
   (band > 0 and from < @origin + @borders[band - 1].before)

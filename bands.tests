@@ -8,7 +8,7 @@ test "bands are numbered from the least center, whatever order the centers come 
 test "no centers make no bands" { expect Bands.new([], 5).count == 0 }
 
 test "the farthest centers can be in one band, or in two" {
-  centers: List<Position> = [-(1 << 64), (1 << 64) - 1]
-  expect Bands.new(centers, (1 << 65) - 1).count == 1
-  expect Bands.new(centers, (1 << 65) - 2).count == 2
+  centers: List<Position> = [-(1 << 75), (1 << 75) - 1]
+  expect Bands.new(centers, (1 << 76) - 1).count == 1
+  expect Bands.new(centers, (1 << 76) - 2).count == 2
 }

@@ -3,8 +3,8 @@
 part of ragged
 
 // Among items with the very same extents, floats go from least to greatest, and NaNs go last.
-internal proof fn nans_go_last(items: [Item<F64>], tolerance: Tolerance) {
-  claim every row in rows(items, tolerance) {
+internal proof fn nans_go_last(items: [Item<F64>], tolerance: Tolerance, tilt: Tilt) {
+  claim every row in rows(items, tolerance, tilt) {
     every right in 0..row.size {
       every left in 0..right {
         a = row[left].item
@@ -20,19 +20,20 @@ internal proof fn floats_ignore_order(
   items: [Item<F64>],
   shuffled: [Item<F64>],
   tolerance: Tolerance,
+  tilt: Tilt,
 ) {
   require is_permutation(shuffled, items)
 
-  spec before = rows(items, tolerance)
-  spec after = rows(shuffled, tolerance)
+  spec before = rows(items, tolerance, tilt)
+  spec after = rows(shuffled, tolerance, tilt)
 
   claim after.size == before.size
   claim every number, row in before { are_alike(row, after[number]) }
 
-  settling_ignores_order(items, shuffled, tolerance, item => item.y)
-  axis = settle(items.map(item => item.y), tolerance)
+  settling_ignores_order(items, shuffled, tolerance, item => item.center_y(tilt))
+  axis = settle(centers_y(items, tilt), tolerance)
   prove every number, row in before { are_alike(row, after[number]) } by {
-    float_row_ignores_order(row, after[number], items, shuffled, axis, number)
+    float_row_ignores_order(row, after[number], items, shuffled, axis, number, tilt)
   }
 }
 
@@ -42,22 +43,23 @@ internal proof fn float_columns_ignore_order(
   shuffled: [Item<F64>],
   row_tolerance: Tolerance,
   column_tolerance: Tolerance,
+  tilt: Tilt,
 ) {
   require is_permutation(shuffled, items)
 
-  spec before = grid(items, row_tolerance, column_tolerance)
-  spec after = grid(shuffled, row_tolerance, column_tolerance)
+  spec before = grid(items, row_tolerance, column_tolerance, tilt)
+  spec after = grid(shuffled, row_tolerance, column_tolerance, tilt)
 
   claim after.rows.size == before.rows.size and after.column_count == before.column_count
   claim every number, row in before.rows { have_same_columns(row, after.rows[number]) }
 
-  floats_ignore_order(items, shuffled, row_tolerance)
-  settling_ignores_order(items, shuffled, column_tolerance, item => item.x)
-  plain = rows(items, row_tolerance)
-  other_plain = rows(shuffled, row_tolerance)
-  axis = settle(items.map(item => item.x), column_tolerance)
+  floats_ignore_order(items, shuffled, row_tolerance, tilt)
+  settling_ignores_order(items, shuffled, column_tolerance, item => item.center_x(tilt))
+  plain = rows(items, row_tolerance, tilt)
+  other_plain = rows(shuffled, row_tolerance, tilt)
+  axis = settle(centers_x(items, tilt), column_tolerance)
   prove every number, row in before.rows { have_same_columns(row, after.rows[number]) } by {
-    columns_follow_extents(row, after.rows[number], plain[number], other_plain[number], axis)
+    columns_follow_extents(row, after.rows[number], plain[number], other_plain[number], axis, tilt)
   }
 }
 

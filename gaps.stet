@@ -7,9 +7,8 @@
 
 part proofs/gaps
 
-// The distance between two centers, in half units. Any Int can be a coordinate, so it needs 65
-// bits.
-pub type Distance = i128 where 0 <= it <= 1 << 65
+// The distance between two centers, in steps. Any Int can be a coordinate, so it needs 76 bits.
+pub type Distance = i128 where 0 <= it <= 1 << 76
 
 // Gap number n lies between offsets n and n + 1.
 fn width(offsets: [Distance], gap: Int) -> i128 { offsets[gap + 1] - offsets[gap] }

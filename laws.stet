@@ -4,54 +4,65 @@ part of ragged
 
 // Shuffling the input changes nothing, not even the order of items that sit at the same spot. This
 // is proved for Ints and text. With floats there's an exception, which floats.stet gives.
-pub proof fn rows_ignore_order<T: Ordered + Copy>(
+pub proof fn tilted_rows_ignore_order<T: Ordered + Copy>(
   items: [Item<T>],
   shuffled: [Item<T>],
   tolerance: Tolerance,
+  tilt: Tilt,
 ) {
   require is_permutation(shuffled, items)
 
-  claim identical(rows(shuffled, tolerance), rows(items, tolerance))
+  claim identical(rows(shuffled, tolerance, tilt), rows(items, tolerance, tilt))
 
-  settling_ignores_order(items, shuffled, tolerance, item => item.y)
-  axis = settle(items.map(item => item.y), tolerance)
-  prove every number, row in rows(items, tolerance) {
-    identical(rows(shuffled, tolerance)[number], row)
+  settling_ignores_order(items, shuffled, tolerance, item => item.center_y(tilt))
+  axis = settle(centers_y(items, tilt), tolerance)
+  prove every number, row in rows(items, tolerance, tilt) {
+    identical(rows(shuffled, tolerance, tilt)[number], row)
   } by {
-    row_ignores_order(row, rows(shuffled, tolerance)[number], items, shuffled, axis, number)
+    row_ignores_order(
+      row,
+      rows(shuffled, tolerance, tilt)[number],
+      items,
+      shuffled,
+      axis,
+      number,
+      tilt,
+    )
   }
 }
 
 // The same holds of a grid, with its columns and all its flags.
-pub proof fn grid_ignores_order<T: Ordered + Copy>(
+pub proof fn tilted_grid_ignores_order<T: Ordered + Copy>(
   items: [Item<T>],
   shuffled: [Item<T>],
   row_tolerance: Tolerance,
   column_tolerance: Tolerance,
+  tilt: Tilt,
 ) {
   require is_permutation(shuffled, items)
 
   claim identical(
-    grid(shuffled, row_tolerance, column_tolerance),
-    grid(items, row_tolerance, column_tolerance),
+    grid(shuffled, row_tolerance, column_tolerance, tilt),
+    grid(items, row_tolerance, column_tolerance, tilt),
   )
 
-  rows_ignore_order(items, shuffled, row_tolerance)
-  settling_ignores_order(items, shuffled, column_tolerance, item => item.x)
+  tilted_rows_ignore_order(items, shuffled, row_tolerance, tilt)
+  settling_ignores_order(items, shuffled, column_tolerance, item => item.center_x(tilt))
 }
 
 // Shifting every item by the same amount changes nothing but the items' own extents.
-pub proof fn rows_ignore_shift<T: Ordered + Copy>(
+pub proof fn tilted_rows_ignore_shift<T: Ordered + Copy>(
   items: [Item<T>],
   moved: [Item<T>],
   dx: i128,
   dy: i128,
   tolerance: Tolerance,
+  tilt: Tilt,
 ) {
   require moved.size == items.size, every at, item in items { is_shifted(item, moved[at], dx, dy) }
 
-  spec before = rows(items, tolerance)
-  spec after = rows(moved, tolerance)
+  spec before = rows(items, tolerance, tilt)
+  spec after = rows(moved, tolerance, tilt)
 
   claim after.size == before.size
   claim every number, row in before {
@@ -61,43 +72,54 @@ pub proof fn rows_ignore_shift<T: Ordered + Copy>(
     }
   }
 
-  axis = settle(items.map(item => item.y), tolerance)
-  moved_axis = settle(moved.map(item => item.y), tolerance)
-  settling_follows_shift(items.map(item => item.y), moved.map(item => item.y), dy, tolerance)
+  axis = settle(centers_y(items, tilt), tolerance)
+  moved_axis = settle(centers_y(moved, tilt), tolerance)
+  settling_follows_shift(
+    centers_y(items, tilt),
+    centers_y(moved, tilt),
+    straight_dy(dx, dy, tilt),
+    tolerance,
+  )
   prove every number, row in before { is_shifted_row(row, after[number], dx, dy) } by {
-    row_follows_shift(row, after[number], items, moved, axis, moved_axis, dx, dy, number)
+    row_follows_shift(row, after[number], items, moved, axis, moved_axis, dx, dy, number, tilt)
   }
 }
 
 // The same holds of a grid, with its columns and all its flags.
-pub proof fn grid_ignores_shift<T: Ordered + Copy>(
+pub proof fn tilted_grid_ignores_shift<T: Ordered + Copy>(
   items: [Item<T>],
   moved: [Item<T>],
   dx: i128,
   dy: i128,
   row_tolerance: Tolerance,
   column_tolerance: Tolerance,
+  tilt: Tilt,
 ) {
   require moved.size == items.size, every at, item in items { is_shifted(item, moved[at], dx, dy) }
 
-  spec before = grid(items, row_tolerance, column_tolerance)
-  spec after = grid(moved, row_tolerance, column_tolerance)
+  spec before = grid(items, row_tolerance, column_tolerance, tilt)
+  spec after = grid(moved, row_tolerance, column_tolerance, tilt)
 
   claim after.rows.size == before.rows.size and after.column_count == before.column_count
   claim every number, row in before.rows { is_shifted_grid_row(row, after.rows[number], dx, dy) }
 
-  rows_ignore_shift(items, moved, dx, dy, row_tolerance)
-  settling_follows_shift(items.map(item => item.x), moved.map(item => item.x), dx, column_tolerance)
-  plain = rows(items, row_tolerance)
-  moved_plain = rows(moved, row_tolerance)
-  axis = settle(items.map(item => item.x), column_tolerance)
-  moved_axis = settle(moved.map(item => item.x), column_tolerance)
+  tilted_rows_ignore_shift(items, moved, dx, dy, row_tolerance, tilt)
+  settling_follows_shift(
+    centers_x(items, tilt),
+    centers_x(moved, tilt),
+    straight_dx(dx, dy, tilt),
+    column_tolerance,
+  )
+  plain = rows(items, row_tolerance, tilt)
+  moved_plain = rows(moved, row_tolerance, tilt)
+  axis = settle(centers_x(items, tilt), column_tolerance)
+  moved_axis = settle(centers_x(moved, tilt), column_tolerance)
   prove every number, row in before.rows {
     is_shifted_grid_row(row, after.rows[number], dx, dy)
   } by {
     other = after.rows[number]
     entries_follow_shift(row, other, plain[number], moved_plain[number], dx, dy)
-    columns_follow_shift(row, other, items, moved, axis, moved_axis, dx, dy)
+    columns_follow_shift(row, other, items, moved, axis, moved_axis, dx, dy, tilt)
   }
 }
 
@@ -124,7 +146,7 @@ spec fn is_shifted<T: Copy>(item: Item<T>, moved: Item<T>, dx: Int, dy: Int) -> 
 
 // A line isn't broken up. Take a zone no taller than the tolerance, with no center within some
 // margin above or below it. Two items in the zone whose centers are within that margin share a row.
-// The zone and the margin are in half units.
+// The zone and the margin are in steps.
 internal proof fn rows_keep_lines_whole<T: Ordered + Copy>(
   items: [Item<T>],
   tolerance: Tolerance,
@@ -133,27 +155,36 @@ internal proof fn rows_keep_lines_whole<T: Ordered + Copy>(
   margin: Distance,
   a: Item<T>,
   b: Item<T>,
+  tilt: Tilt,
 ) {
-  require bottom - top <= 2 * tolerance
+  require bottom - top <= in_steps(tolerance)
   require every item in items {
-    top <= twice_center(item.y) <= bottom
-      or twice_center(item.y) < top - margin
-      or twice_center(item.y) > bottom + margin
+    top <= straight_y(item, tilt) <= bottom
+      or straight_y(item, tilt) < top - margin
+      or straight_y(item, tilt) > bottom + margin
   }
 
   require includes(items, a),
     includes(items, b),
-    top <= twice_center(a.y) <= twice_center(b.y) <= bottom
-  require twice_center(b.y) - twice_center(a.y) <= margin
+    top <= straight_y(a, tilt) <= straight_y(b, tilt) <= bottom
+  require straight_y(b, tilt) - straight_y(a, tilt) <= margin
 
-  claim any row in rows(items, tolerance) {
+  claim any row in rows(items, tolerance, tilt) {
     includes(items_of(row), a) and includes(items_of(row), b)
   }
 
-  found = rows(items, tolerance)
-  axis = settle(items.map(item => item.y), tolerance)
-  settling_keeps_group(items.map(item => item.y), tolerance, top, bottom, margin, a.y, b.y)
-  band_makes_row(found, items, axis, a, b)
+  found = rows(items, tolerance, tilt)
+  axis = settle(centers_y(items, tilt), tolerance)
+  settling_keeps_group(
+    centers_y(items, tilt),
+    tolerance,
+    top,
+    bottom,
+    margin,
+    a.center_y(tilt),
+    b.center_y(tilt),
+  )
+  band_makes_row(found, items, axis, a, b, tilt)
 }
 
 // Nor is a column broken up. The zone and the margin are as above, along the other axis.
@@ -166,26 +197,28 @@ internal proof fn grid_keeps_columns_whole<T: Ordered + Copy>(
   margin: Distance,
   a: GridEntry<T>,
   b: GridEntry<T>,
+  tilt: Tilt,
 ) {
-  require right - left <= 2 * column_tolerance
+  require right - left <= in_steps(column_tolerance)
   require every item in items {
-    left <= twice_center(item.x) <= right
-      or twice_center(item.x) < left - margin
-      or twice_center(item.x) > right + margin
+    left <= straight_x(item, tilt) <= right
+      or straight_x(item, tilt) < left - margin
+      or straight_x(item, tilt) > right + margin
   }
 
-  require left <= twice_center(a.item.x) <= twice_center(b.item.x) <= right
-  require twice_center(b.item.x) - twice_center(a.item.x) <= margin
+  require left <= straight_x(a.item, tilt) <= straight_x(b.item, tilt) <= right
+  require straight_x(b.item, tilt) - straight_x(a.item, tilt) <= margin
 
-  spec found = grid(items, row_tolerance, column_tolerance).rows
+  spec found = grid(items, row_tolerance, column_tolerance, tilt).rows
 
   claim if found.any(row => includes(row, a)) and found.any(row => includes(row, b)) {
     a.column == b.column
   }
 
-  extents = items.map(item => item.x)
-  if extents.has(a.item.x) and extents.has(b.item.x) {
-    settling_keeps_group(extents, column_tolerance, left, right, margin, a.item.x, b.item.x)
+  centers = centers_x(items, tilt)
+  (a_center, b_center) = (a.item.center_x(tilt), b.item.center_x(tilt))
+  if centers.has(a_center) and centers.has(b_center) {
+    settling_keeps_group(centers, column_tolerance, left, right, margin, a_center, b_center)
   }
 }
 

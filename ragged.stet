@@ -6,7 +6,7 @@
 
 pub module
 
-part order, laws, floats
+part tilt, order, laws, level_laws, floats
 part proofs/order, proofs/ragged, proofs/grid, proofs/laws, proofs/floats, proofs/values
 
 import ./bands { Bands, Position }
@@ -47,11 +47,13 @@ pub fn Extent.between(one_edge: Int, other_edge: Int) -> Extent {
   Extent { start: min(one_edge, other_edge), end: max(one_edge, other_edge) }
 }
 
-// Twice the center, so that a center halfway between two units isn't rounded.
-fn Extent.center(self) -> Position { i128(@start) + @end }
-
 // Gathers the items into rows, from top to bottom, and orders each row from left to right.
-pub fn rows<T: Ordered + Copy>(items: [Item<T>], tolerance: Tolerance) -> List<List<RowEntry<T>>> {
+// At a tilt they count as straightened, but come back with the extents that they were given.
+pub fn rows<T: Ordered + Copy>(
+  items: [Item<T>],
+  tolerance: Tolerance,
+  tilt: Tilt = 0,
+) -> List<List<RowEntry<T>>> {
   claim never panics
   claim terminates
 
@@ -62,7 +64,7 @@ pub fn rows<T: Ordered + Copy>(items: [Item<T>], tolerance: Tolerance) -> List<L
   claim every row in result {
     every a in row {
       every b in row {
-        twice_center(a.item.y) - twice_center(b.item.y) <= 2 * tolerance
+        straight_y(a.item, tilt) - straight_y(b.item, tilt) <= in_steps(tolerance)
       }
     }
   }
@@ -71,48 +73,51 @@ pub fn rows<T: Ordered + Copy>(items: [Item<T>], tolerance: Tolerance) -> List<L
   claim every lower in 0..result.size {
     every upper in 0..lower {
       every a in result[upper] {
-        every b in result[lower] { twice_center(a.item.y) < twice_center(b.item.y) }
+        every b in result[lower] { straight_y(a.item, tilt) < straight_y(b.item, tilt) }
       }
     }
   }
 
-  claim every row in result { reads_left_to_right(row) }
-  claim every row in result { breaks_ties(row) }
+  claim every row in result { reads_left_to_right(row, tilt) }
+  claim every row in result { breaks_ties(row, tilt) }
 
   claim every number, row in result {
     every entry in row {
       entry.straddles_rows == any other in 0..result.size {
-        other != number and result[other].any(b => reaches_past(entry.item.y, b.item.y))
+        other != number
+          and result[other].any(
+            b => reaches_past(entry.item.y, straight_y(b.item, tilt) - straight_y(entry.item, tilt))
+          )
       }
     }
   }
 
   // The rules in laws.stet follow from these.
-  spec axis = settle(items.map(item => item.y), tolerance)
-  claim settle(items.map(item => item.y), tolerance) returns _
-  claim result.size == axis.count and are_rows(result, items, axis)
-  claim every number, row in result { is_stable(row, items, axis, number) }
+  spec axis = settle(centers_y(items, tilt), tolerance)
+  claim settle(centers_y(items, tilt), tolerance) returns _
+  claim result.size == axis.count and are_rows(result, items, axis, tilt)
+  claim every number, row in result { is_stable(row, items, axis, number, tilt) }
 
-  row_bands = settle(items.map(item => item.y), tolerance)
+  row_bands = settle(centers_y(items, tilt), tolerance)
   var members = List.filled(row_bands.count, List<Item<T>>())
   for at, item in items {
     invariant members.size == row_bands.count
     invariant every number, row in members {
-      identical(row, in_band(items[..at], row_bands, number))
+      identical(row, in_band(items[..at], row_bands, number, tilt))
     }
 
-    members[row_bands.index_of(item.y.center())].push(item)
+    members[row_bands.index_of(item.center_y(tilt))].push(item)
   }
 
-  found = members.map(row => read_across(row, row_bands))
-  prove every number, row in found { is_row(row, items, row_bands, number) }
-  proof none_is_lost(found, items, row_bands)
-  proof rows_follow_bands(found, items, row_bands)
-  proof rows_are_filled(found, items, row_bands)
-  proof rows_fit(found, items, row_bands, tolerance)
-  proof rows_descend(found, row_bands)
-  proof ties_are_broken(found, items, row_bands)
-  proof flags_are_exact(found, items, row_bands)
+  found = List.filled_by(members.size, at => read_across(members[at], row_bands, at, tilt))
+  prove every number, row in found { is_row(row, items, row_bands, number, tilt) }
+  proof none_is_lost(found, items, row_bands, tilt)
+  proof rows_follow_bands(found, items, row_bands, tilt)
+  proof rows_are_filled(found, items, row_bands, tilt)
+  proof rows_fit(found, items, row_bands, tolerance, tilt)
+  proof rows_descend(found, row_bands, tilt)
+  proof ties_are_broken(found, items, row_bands, tilt)
+  proof flags_are_exact(found, items, row_bands, tilt)
   found
 }
 
@@ -121,8 +126,9 @@ pub fn grid<T: Ordered + Copy>(
   items: [Item<T>],
   row_tolerance: Tolerance,
   column_tolerance: Tolerance,
+  tilt: Tilt = 0,
 ) -> Grid<T> {
-  spec plain = rows(items, row_tolerance)
+  spec plain = rows(items, row_tolerance, tilt)
 
   claim never panics
   claim terminates
@@ -135,51 +141,51 @@ pub fn grid<T: Ordered + Copy>(
 
   claim every column in 0..result.column_count { is_used(result.rows, column) }
   claim every row in result.rows {
-    every other in result.rows { line_up(row, other, column_tolerance) }
+    every other in result.rows { line_up(row, other, column_tolerance, tilt) }
   }
 
   claim every row in result.rows {
     every entry in row {
-      entry.straddles_columns == reaches_another_column(entry, result.rows)
+      entry.straddles_columns == reaches_another_column(entry, result.rows, tilt)
     }
   }
 
   // The rules in laws.stet follow from these.
-  spec axis = settle(items.map(item => item.x), column_tolerance)
-  claim settle(items.map(item => item.x), column_tolerance) returns _
+  spec axis = settle(centers_x(items, tilt), column_tolerance)
+  claim settle(centers_x(items, tilt), column_tolerance) returns _
   claim result.column_count == axis.count
-    and every row in result.rows { has_columns(row, items, axis) }
+    and every row in result.rows { has_columns(row, items, axis, tilt) }
 
-  column_bands = settle(items.map(item => item.x), column_tolerance)
-  found = rows(items, row_tolerance)
+  column_bands = settle(centers_x(items, tilt), column_tolerance)
+  found = rows(items, row_tolerance, tilt)
   proof entries_are_items(found, items)
-  gridded = found.map(row => add_columns(row, column_bands))
-  prove every row in gridded { has_columns(row, items, column_bands) } by {
+  gridded = found.map(row => add_columns(row, column_bands, tilt))
+  prove every row in gridded { has_columns(row, items, column_bands, tilt) } by {
     prove any plain_row in found { has_same_items(row, plain_row) }
   }
 
   prove every row in gridded {
-    every other in gridded { line_up(row, other, column_tolerance) }
+    every other in gridded { line_up(row, other, column_tolerance, tilt) }
   } by {
-    rows_line_up(row, other, items, column_bands, column_tolerance)
+    rows_line_up(row, other, items, column_bands, column_tolerance, tilt)
   }
 
   proof items_are_entries(gridded, found, items)
 
   // The proof passes without this step, but takes much longer.
-  proof columns_are_counted(gridded, items, column_bands)
-  proof columns_are_filled(gridded, items, column_bands)
-  proof column_flags_are_exact(gridded, items, column_bands)
+  proof columns_are_counted(gridded, items, column_bands, tilt)
+  proof columns_are_filled(gridded, items, column_bands, tilt)
+  proof column_flags_are_exact(gridded, items, column_bands, tilt)
   Grid { rows: gridded, column_count: column_bands.count }
 }
 
-fn add_columns<T: Copy>(row: [RowEntry<T>], column_bands: Bands) -> List<GridEntry<T>> {
+fn add_columns<T: Copy>(row: [RowEntry<T>], column_bands: Bands, tilt: Tilt) -> List<GridEntry<T>> {
   claim has_same_items(result, row)
-  claim every entry in result { is_placed_by(entry, column_bands) }
-  claim if reads_left_to_right(row) { columns_ascend(result) and flags_shared_cells(result) }
+  claim every entry in result { is_placed_by(entry, column_bands, tilt) }
+  claim if reads_left_to_right(row, tilt) { columns_ascend(result) and flags_shared_cells(result) }
 
-  columns = row.map(entry => column_bands.index_of(entry.item.x.center()))
-  prove if reads_left_to_right(row) {
+  columns = row.map(entry => column_bands.index_of(entry.item.center_x(tilt)))
+  prove if reads_left_to_right(row, tilt) {
     every right in 0..row.size {
       every left in 0..right { columns[left] <= columns[right] }
     }
@@ -189,7 +195,12 @@ fn add_columns<T: Copy>(row: [RowEntry<T>], column_bands: Bands) -> List<GridEnt
     item: row[at].item,
     column: columns[at],
     straddles_rows: row[at].straddles_rows,
-    straddles_columns: straddles(row[at].item.x, column_bands),
+    straddles_columns: overruns(
+      row[at].item.center_x(tilt),
+      row[at].item.x,
+      column_bands,
+      columns[at],
+    ),
     // The row is in order, so the items of one cell are next to each other.
     shares_cell: columns.get(at - 1) == columns[at] or columns.get(at + 1) == columns[at],
   })
@@ -208,53 +219,56 @@ pub fn Grid.cell(self, row: Int, column: Int) -> [GridEntry<T>] {
   entries[first..entries.partition_point(entry => entry.column <= column)]
 }
 
-fn settle(extents: [Extent], tolerance: Tolerance) -> Bands {
+fn settle(centers: [Position], tolerance: Tolerance) -> Bands {
   // An importer's proofs can't just suppose that this returns.
   claim never panics
   claim terminates
 
-  Bands.new(extents.map(extent => extent.center()), 2 * i128(tolerance))
+  Bands.new(centers, steps_per_unit * i128(tolerance))
 }
 
-fn straddles(extent: Extent, axis: Bands) -> Bool {
-  axis.is_overrun(axis.index_of(extent.center()), 2 * i128(extent.start), 2 * i128(extent.end))
+// True if an extent, moved to this center in this band, reaches past a center in another band.
+fn overruns(center: Position, extent: Extent, axis: Bands, band: Size) -> Bool {
+  axis.is_overrun(band, center - extent.reach(), center + extent.reach())
 }
 
 // The terms that the claims use.
 
-spec fn twice_center(extent: Extent) -> Int { extent.start + extent.end }
+spec fn straddles(center: Position, extent: Extent, axis: Bands) -> Bool {
+  axis.is_overrun(axis.index_of(center), center - extent.reach(), center + extent.reach())
+}
 
 spec fn length(extent: Extent) -> Int { extent.end - extent.start }
 
-// True if an extent has the center of another strictly inside it.
-spec fn reaches_past(extent: Extent, other: Extent) -> Bool {
-  2 * extent.start < twice_center(other) < 2 * extent.end
+// True if a point that's this many steps from an extent's center is strictly inside it.
+spec fn reaches_past(extent: Extent, offset: Int) -> Bool {
+  -in_steps(length(extent)) < 2 * offset < in_steps(length(extent))
 }
 
 spec fn items_of<T: Copy>(row: [RowEntry<T>]) -> List<Item<T>> { row.map(entry => entry.item) }
 
-spec fn reads_left_to_right<T: Copy>(row: [RowEntry<T>]) -> Bool {
+spec fn reads_left_to_right<T: Copy>(row: [RowEntry<T>], tilt: Tilt) -> Bool {
   every right in 0..row.size {
     every left in 0..right {
-      twice_center(row[left].item.x) <= twice_center(row[right].item.x)
+      straight_x(row[left].item, tilt) <= straight_x(row[right].item, tilt)
     }
+  }
+}
+
+spec fn breaks_ties<T: Ordered + Copy>(row: [RowEntry<T>], tilt: Tilt) -> Bool {
+  every right in 0..row.size {
+    every left in 0..right { breaks_tie(row[left].item, row[right].item, tilt) }
   }
 }
 
 // True if items whose centers have the same x go by the higher center, then the wider, then the
 // taller, and then the lesser value. One that holds a NaN, and so isn't equal to itself, goes last.
-spec fn breaks_ties<T: Ordered + Copy>(row: [RowEntry<T>]) -> Bool {
-  every right in 0..row.size {
-    every left in 0..right {
-      a = row[left].item
-      b = row[right].item
-      if a.x == b.x and a.y == b.y {
-        b.value != b.value or (a.value == a.value and not (b.value < a.value))
-      } else if twice_center(a.x) == twice_center(b.x) {
-        (twice_center(a.y), -length(a.x), -length(a.y))
-          < (twice_center(b.y), -length(b.x), -length(b.y))
-      }
-    }
+spec fn breaks_tie<T: Ordered + Copy>(a: Item<T>, b: Item<T>, tilt: Tilt) -> Bool {
+  if a.x == b.x and a.y == b.y {
+    b.value != b.value or (a.value == a.value and not (b.value < a.value))
+  } else if straight_x(a, tilt) == straight_x(b, tilt) {
+    (straight_y(a, tilt), -length(a.x), -length(a.y))
+      < (straight_y(b, tilt), -length(b.x), -length(b.y))
   }
 }
 
@@ -286,20 +300,28 @@ spec fn is_used<T: Copy>(gridded: [List<GridEntry<T>>], column: Int) -> Bool {
 spec fn reaches_another_column<T: Copy>(
   entry: GridEntry<T>,
   gridded: [List<GridEntry<T>>],
+  tilt: Tilt,
 ) -> Bool {
   any row in gridded {
     any other in row {
-      other.column != entry.column and reaches_past(entry.item.x, other.item.x)
+      other.column != entry.column
+        and reaches_past(entry.item.x, straight_x(other.item, tilt) - straight_x(entry.item, tilt))
     }
   }
 }
 
 // True if, across two rows, each column fits the tolerance and is left of the columns after it.
-spec fn line_up<T: Copy>(row: [GridEntry<T>], other: [GridEntry<T>], tolerance: Int) -> Bool {
+spec fn line_up<T: Copy>(
+  row: [GridEntry<T>],
+  other: [GridEntry<T>],
+  tolerance: Int,
+  tilt: Tilt,
+) -> Bool {
   every a in row {
     every b in other {
-      distance = twice_center(b.item.x) - twice_center(a.item.x)
-      (a.column != b.column or distance <= 2 * tolerance) and (a.column >= b.column or distance > 0)
+      distance = straight_x(b.item, tilt) - straight_x(a.item, tilt)
+      (a.column != b.column or distance <= in_steps(tolerance))
+        and (a.column >= b.column or distance > 0)
     }
   }
 }

@@ -50,9 +50,9 @@ pub proof fn keeps_order(bands: Bands, a: Position, b: Position) {
 pub proof fn overrun_is_exact(
   bands: Bands,
   centers: [Position],
-  from: Position,
+  from: i128,
   own: Position,
-  to: Position,
+  to: i128,
 ) {
   require bands.has_borders_between(centers), centers.has(own), from <= own <= to
 

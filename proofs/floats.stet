@@ -15,22 +15,27 @@ proof fn float_row_ignores_order(
   shuffled: [Item<F64>],
   axis: Bands,
   number: Int,
+  tilt: Tilt,
 ) {
   require is_permutation(shuffled, items)
-  require is_row(row, items, axis, number), is_row(other, shuffled, axis, number)
+  require is_row(row, items, axis, number, tilt), is_row(other, shuffled, axis, number, tilt)
 
   claim are_alike(row, other)
 
-  sorts_agree(items_of(row), items_of(other))
+  sorts_agree(items_of(row), items_of(other), tilt)
 }
 
-proof fn sorts_agree(a: [Item<F64>], b: [Item<F64>]) {
-  require is_permutation(a, b), a.sorted(reads_before), b.sorted(reads_before)
+proof fn sorts_agree(a: [Item<F64>], b: [Item<F64>], tilt: Tilt) {
+  require is_permutation(a, b), is_in_order(a, tilt), is_in_order(b, tilt)
 
   claim a.size == b.size and every at, item in a { identical(canonical(item), canonical(b[at])) }
 
   // With no ties left between different items, there's only one sorted order.
-  permutation_sorted(a.map(item => canonical(item)), b.map(item => canonical(item)), reads_before)
+  permutation_sorted(
+    a.map(item => canonical(item)),
+    b.map(item => canonical(item)),
+    (left, right) => reads_before(left, right, tilt),
+  )
 }
 
 proof fn columns_follow_extents(
@@ -39,12 +44,13 @@ proof fn columns_follow_extents(
   plain: [RowEntry<F64>],
   other_plain: [RowEntry<F64>],
   axis: Bands,
+  tilt: Tilt,
 ) {
   require has_same_items(row, plain),
     has_same_items(other, other_plain),
     are_alike(plain, other_plain)
-  require every entry in row { is_placed_by(entry, axis) }, flags_shared_cells(row)
-  require every entry in other { is_placed_by(entry, axis) }, flags_shared_cells(other)
+  require every entry in row { is_placed_by(entry, axis, tilt) }, flags_shared_cells(row)
+  require every entry in other { is_placed_by(entry, axis, tilt) }, flags_shared_cells(other)
 
   claim have_same_columns(row, other)
 }

@@ -29,14 +29,19 @@ proof fn items_are_entries<T: Copy>(
 }
 
 // True if the entry's column and its flag for straddling columns come from these bands.
-spec fn is_placed_by<T: Copy>(entry: GridEntry<T>, axis: Bands) -> Bool {
-  entry.column == axis.index_of(entry.item.x.center())
-    and entry.straddles_columns == straddles(entry.item.x, axis)
+spec fn is_placed_by<T: Copy>(entry: GridEntry<T>, axis: Bands, tilt: Tilt) -> Bool {
+  entry.column == axis.index_of(entry.item.center_x(tilt))
+    and entry.straddles_columns == straddles(entry.item.center_x(tilt), entry.item.x, axis)
 }
 
-spec fn has_columns<T: Copy>(row: [GridEntry<T>], items: [Item<T>], axis: Bands) -> Bool {
+spec fn has_columns<T: Copy>(
+  row: [GridEntry<T>],
+  items: [Item<T>],
+  axis: Bands,
+  tilt: Tilt,
+) -> Bool {
   every entry in row {
-    is_placed_by(entry, axis) and any item in items { identical(item, entry.item) }
+    is_placed_by(entry, axis, tilt) and any item in items { identical(item, entry.item) }
   }
 }
 
@@ -46,36 +51,43 @@ proof fn rows_line_up<T: Copy>(
   items: [Item<T>],
   axis: Bands,
   tolerance: Int,
+  tilt: Tilt,
 ) {
-  require has_columns(row, items, axis), has_columns(other, items, axis)
+  require has_columns(row, items, axis, tilt), has_columns(other, items, axis, tilt)
   require every a in items {
     every b in items {
-      if axis.index_of(a.x.center()) == axis.index_of(b.x.center()) {
-        twice_center(a.x) - twice_center(b.x) <= 2 * tolerance
+      if axis.index_of(a.center_x(tilt)) == axis.index_of(b.center_x(tilt)) {
+        straight_x(a, tilt) - straight_x(b, tilt) <= in_steps(tolerance)
       }
     }
   }
 
-  claim line_up(row, other, tolerance)
+  claim line_up(row, other, tolerance, tilt)
 }
 
 proof fn columns_are_counted<T: Copy>(
   gridded: [List<GridEntry<T>>],
   items: [Item<T>],
   axis: Bands,
+  tilt: Tilt,
 ) {
-  require every row in gridded { has_columns(row, items, axis) }
-  require every item in items { axis.index_of(item.x.center()) < axis.count }
+  require every row in gridded { has_columns(row, items, axis, tilt) }
+  require every item in items { axis.index_of(item.center_x(tilt)) < axis.count }
 
   claim every row in gridded {
     every entry in row { entry.column < axis.count }
   }
 }
 
-proof fn columns_are_filled<T: Copy>(gridded: [List<GridEntry<T>>], items: [Item<T>], axis: Bands) {
-  require shows_all(gridded, items), every row in gridded { has_columns(row, items, axis) }
+proof fn columns_are_filled<T: Copy>(
+  gridded: [List<GridEntry<T>>],
+  items: [Item<T>],
+  axis: Bands,
+  tilt: Tilt,
+) {
+  require shows_all(gridded, items), every row in gridded { has_columns(row, items, axis, tilt) }
   require every column in 0..axis.count {
-    any item in items { axis.index_of(item.x.center()) == column }
+    any item in items { axis.index_of(item.center_x(tilt)) == column }
   }
 
   claim every column in 0..axis.count { is_used(gridded, column) }
@@ -85,15 +97,16 @@ proof fn column_flags_are_exact<T: Copy>(
   gridded: [List<GridEntry<T>>],
   items: [Item<T>],
   axis: Bands,
+  tilt: Tilt,
 ) {
-  require shows_all(gridded, items), every row in gridded { has_columns(row, items, axis) }
-  require axis.has_borders_between(items.map(item => item.x).map(extent => extent.center()))
+  require shows_all(gridded, items), every row in gridded { has_columns(row, items, axis, tilt) }
+  require axis.has_borders_between(centers_x(items, tilt))
 
   claim every row in gridded {
     every entry in row {
-      entry.straddles_columns == reaches_another_column(entry, gridded)
+      entry.straddles_columns == reaches_another_column(entry, gridded, tilt)
     }
   } by {
-    straddling_is_exact(entry.item.x, items.map(item => item.x), axis)
+    straddling_is_exact(entry.item.center_x(tilt), entry.item.x, centers_x(items, tilt), axis)
   }
 }

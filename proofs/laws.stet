@@ -6,17 +6,13 @@ proof fn settling_ignores_order<T: Copy>(
   items: [Item<T>],
   shuffled: [Item<T>],
   tolerance: Tolerance,
-  side: fn(Item<T>) -> Extent,
+  center: fn(Item<T>) -> Position,
 ) {
   require is_permutation(shuffled, items), items.size <= Size.max_items()
 
-  claim identical(settle(shuffled.map(side), tolerance), settle(items.map(side), tolerance))
+  claim identical(settle(shuffled.map(center), tolerance), settle(items.map(center), tolerance))
 
-  bands.ignores_order(
-    items.map(side).map(extent => extent.center()),
-    shuffled.map(side).map(extent => extent.center()),
-    2 * tolerance,
-  )
+  bands.ignores_order(items.map(center), shuffled.map(center), in_steps(tolerance))
 }
 
 proof fn row_ignores_order<T: Ordered + Copy>(
@@ -26,40 +22,50 @@ proof fn row_ignores_order<T: Ordered + Copy>(
   shuffled: [Item<T>],
   axis: Bands,
   number: Int,
+  tilt: Tilt,
 ) {
   require is_permutation(shuffled, items),
-    is_row(row, items, axis, number),
-    is_row(other, shuffled, axis, number)
+    is_row(row, items, axis, number, tilt),
+    is_row(other, shuffled, axis, number, tilt)
 
   claim identical(other, row)
 }
 
-spec fn agree(axis: Bands, extent: Extent, moved_axis: Bands, moved: Extent) -> Bool {
-  moved_axis.index_of(moved.center()) == axis.index_of(extent.center())
-    and straddles(moved, moved_axis) == straddles(extent, axis)
+spec fn agree(
+  axis: Bands,
+  center: Position,
+  moved_axis: Bands,
+  moved: Position,
+  extent: Extent,
+) -> Bool {
+  moved_axis.index_of(moved) == axis.index_of(center)
+    and straddles(moved, extent, moved_axis) == straddles(center, extent, axis)
 }
 
+// How far a shift of the page moves every straightened center, along each axis.
+spec fn straight_dx(dx: Int, dy: Int, tilt: Int) -> Int { in_steps(dx) + 2 * tilt * dy }
+
+spec fn straight_dy(dx: Int, dy: Int, tilt: Int) -> Int { in_steps(dy) - 2 * tilt * dx }
+
 proof fn settling_follows_shift(
-  extents: [Extent],
-  moved: [Extent],
+  centers: [Position],
+  moved: [Position],
   shift: Int,
   tolerance: Tolerance,
 ) {
-  require moved.size == extents.size, extents.size <= Size.max_items()
-  require every at, extent in extents {
-    moved[at].start == extent.start + shift and moved[at].end == extent.end + shift
-  }
+  require moved.size == centers.size, centers.size <= Size.max_items()
+  require every at, center in centers { moved[at] == center + shift }
 
-  spec axis = settle(extents, tolerance)
+  spec axis = settle(centers, tolerance)
   spec moved_axis = settle(moved, tolerance)
 
   claim moved_axis.count == axis.count
-  claim every at, extent in extents { agree(axis, extent, moved_axis, moved[at]) }
+  claim every at, center in centers {
+    every extent: Extent { agree(axis, center, moved_axis, moved[at], extent) }
+  }
 
-  if extents.size > 0 {
-    centers = extents.map(extent => extent.center())
-    moved_centers = moved.map(extent => extent.center())
-    bands.follows_shift(centers, moved_centers, 2 * shift, 2 * tolerance)
+  if centers.size > 0 {
+    bands.follows_shift(centers, moved, shift, in_steps(tolerance))
   }
 }
 
@@ -102,27 +108,37 @@ proof fn row_follows_shift<T: Ordered + Copy>(
   dx: i128,
   dy: i128,
   number: Int,
+  tilt: Tilt,
 ) {
   require moved.size == items.size, every at, item in items { is_shifted(item, moved[at], dx, dy) }
-  require every at, item in items { agree(axis, item.y, moved_axis, moved[at].y) }
-  require is_row(row, items, axis, number), is_row(other, moved, moved_axis, number)
-  require is_stable(row, items, axis, number), is_stable(other, moved, moved_axis, number)
+  require every at, item in items {
+    agree(axis, item.center_y(tilt), moved_axis, moved[at].center_y(tilt), item.y)
+  }
+
+  require is_row(row, items, axis, number, tilt), is_row(other, moved, moved_axis, number, tilt)
+  require is_stable(row, items, axis, number, tilt),
+    is_stable(other, moved, moved_axis, number, tilt)
 
   claim is_shifted_row(row, other, dx, dy)
 
   prove every at, item in items { identical(moved[at], shifted(item, dx, dy)) }
 
-  band_follows_shift(items, axis, moved_axis, dx, dy, number)
-  row_follows_band(row, items, axis, number)
+  band_follows_shift(items, axis, moved_axis, dx, dy, number, tilt)
+  row_follows_band(row, items, axis, number, tilt)
 
   expected = items_of(row).map(item => shifted(item, dx, dy))
   prove is_permutation(items_of(other), expected)
-  order_follows_shift(items_of(row), expected, dx, dy)
+  order_follows_shift(items_of(row), expected, dx, dy, tilt)
 
   // Floats can tie without being the same, so it matters that the sort is stable.
-  ties_follow_shift(items_of(row), in_band(items, axis, number), dx, dy)
+  ties_follow_shift(items_of(row), in_band(items, axis, number, tilt), dx, dy, tilt)
   prove identical(moved, items.map(item => shifted(item, dx, dy)))
-  stable_sorts_agree(items_of(other), expected, in_band(moved, moved_axis, number), reads_before)
+  stable_sorts_agree(
+    items_of(other),
+    expected,
+    in_band(moved, moved_axis, number, tilt),
+    (a, b) => reads_before(a, b, tilt),
+  )
 }
 
 // True if `sources` says where each item came from, and those that tie haven't changed places.
@@ -130,11 +146,13 @@ spec fn are_stable_sources<T: Ordered + Copy>(
   items: [Item<T>],
   original: [Item<T>],
   sources: [Int],
+  tilt: Tilt,
 ) -> Bool {
   is_gathered(items, original, sources) and every right in 0..items.size {
     every left in 0..right {
       sources[left] < sources[right]
-        or reads_before(items[left], items[right]) != reads_before(items[right], items[left])
+        or reads_before(items[left], items[right], tilt)
+          != reads_before(items[right], items[left], tilt)
     }
   }
 }
@@ -144,22 +162,23 @@ proof fn ties_follow_shift<T: Ordered + Copy>(
   original: [Item<T>],
   dx: i128,
   dy: i128,
+  tilt: Tilt,
 ) {
-  require keeps_ties(items, original, reads_before)
+  require keeps_reading_ties(items, original, tilt)
   require every item in items { fits(item.x, dx) and fits(item.y, dy) }
 
   spec moved = items.map(item => shifted(item, dx, dy))
   spec moved_original = original.map(item => shifted(item, dx, dy))
 
-  claim keeps_ties(moved, moved_original, reads_before)
+  claim keeps_reading_ties(moved, moved_original, tilt)
 
-  prove any sources: [Int] { are_stable_sources(items, original, sources) }
+  prove any sources: [Int] { are_stable_sources(items, original, sources, tilt) }
   prove every sources: [Int] {
-    if are_stable_sources(items, original, sources) {
-      keeps_ties(moved, moved_original, reads_before)
+    if are_stable_sources(items, original, sources, tilt) {
+      keeps_reading_ties(moved, moved_original, tilt)
     }
   } by {
-    keeps_ties_by_indexes(moved, moved_original, sources, reads_before)
+    keeps_ties_by_indexes(moved, moved_original, sources, (a, b) => reads_before(a, b, tilt))
   }
 }
 
@@ -168,11 +187,12 @@ proof fn order_follows_shift<T: Ordered + Copy>(
   moved: [Item<T>],
   dx: Int,
   dy: Int,
+  tilt: Tilt,
 ) {
   require moved.size == items.size, every at, item in items { is_shifted(item, moved[at], dx, dy) }
-  require items.sorted(reads_before)
+  require is_in_order(items, tilt)
 
-  claim moved.sorted(reads_before)
+  claim is_in_order(moved, tilt)
 }
 
 proof fn band_follows_shift<T: Copy>(
@@ -182,14 +202,15 @@ proof fn band_follows_shift<T: Copy>(
   dx: Int,
   dy: Int,
   number: Int,
+  tilt: Tilt,
 ) {
   require every item in items {
-    moved_axis.index_of(shifted(item, dx, dy).y.center()) == axis.index_of(item.y.center())
+    moved_axis.index_of(shifted(item, dx, dy).center_y(tilt)) == axis.index_of(item.center_y(tilt))
   }
 
   claim identical(
-    in_band(items.map(item => shifted(item, dx, dy)), moved_axis, number),
-    in_band(items, axis, number).map(item => shifted(item, dx, dy)),
+    in_band(items.map(item => shifted(item, dx, dy)), moved_axis, number, tilt),
+    in_band(items, axis, number, tilt).map(item => shifted(item, dx, dy)),
   )
 }
 
@@ -228,50 +249,39 @@ proof fn columns_follow_shift<T: Copy>(
   moved_axis: Bands,
   dx: Int,
   dy: Int,
+  tilt: Tilt,
 ) {
   require moved.size == items.size, every at, item in items { is_shifted(item, moved[at], dx, dy) }
-  require every at, item in items { agree(axis, item.x, moved_axis, moved[at].x) }
+  require every at, item in items {
+    agree(axis, item.center_x(tilt), moved_axis, moved[at].center_x(tilt), item.x)
+  }
+
   require has_shifted_items(row, other, dx, dy)
-  require has_columns(row, items, axis), has_columns(other, moved, moved_axis)
+  require has_columns(row, items, axis, tilt), has_columns(other, moved, moved_axis, tilt)
   require flags_shared_cells(row), flags_shared_cells(other)
 
   claim is_shifted_grid_row(row, other, dx, dy)
 }
 
 proof fn settling_keeps_group(
-  extents: [Extent],
+  centers: [Position],
   tolerance: Tolerance,
   low: Position,
   high: Position,
   margin: Distance,
-  a: Extent,
-  b: Extent,
+  a: Position,
+  b: Position,
 ) {
-  require high - low <= 2 * tolerance
-  require every extent in extents {
-    low <= twice_center(extent) <= high
-      or twice_center(extent) < low - margin
-      or twice_center(extent) > high + margin
-  }
+  require high - low <= in_steps(tolerance), bands.stands_apart(centers, low, high, margin)
+  require centers.has(a), centers.has(b), low <= a <= b <= high, b - a <= margin
 
-  require extents.has(a), extents.has(b), low <= twice_center(a) <= twice_center(b) <= high
-  require twice_center(b) - twice_center(a) <= margin
+  claim share_band(settle(centers, tolerance), a, b)
 
-  claim share_band(settle(extents, tolerance), a, b)
-
-  bands.keeps_group(
-    extents.map(extent => extent.center()),
-    2 * tolerance,
-    low,
-    high,
-    margin,
-    a.center(),
-    b.center(),
-  )
+  bands.keeps_group(centers, in_steps(tolerance), low, high, margin, a, b)
 }
 
-spec fn share_band(axis: Bands, a: Extent, b: Extent) -> Bool {
-  axis.index_of(a.center()) == axis.index_of(b.center()) and axis.index_of(a.center()) < axis.count
+spec fn share_band(axis: Bands, a: Position, b: Position) -> Bool {
+  axis.index_of(a) == axis.index_of(b) and axis.index_of(a) < axis.count
 }
 
 proof fn band_makes_row<T: Ordered + Copy>(
@@ -280,12 +290,15 @@ proof fn band_makes_row<T: Ordered + Copy>(
   axis: Bands,
   a: Item<T>,
   b: Item<T>,
+  tilt: Tilt,
 ) {
-  require found.size == axis.count, are_rows(found, items, axis)
-  require includes(items, a), includes(items, b), share_band(axis, a.y, b.y)
+  require found.size == axis.count, are_rows(found, items, axis, tilt)
+  require includes(items, a),
+    includes(items, b),
+    share_band(axis, a.center_y(tilt), b.center_y(tilt))
 
   claim any row in found { includes(items_of(row), a) and includes(items_of(row), b) }
 
-  number = axis.index_of(a.y.center())
-  row_follows_band(found[number], items, axis, number)
+  number = axis.index_of(a.center_y(tilt))
+  row_follows_band(found[number], items, axis, number, tilt)
 }

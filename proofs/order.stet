@@ -5,20 +5,22 @@ part of ragged
 spec fn unmarked<T: Copy>(marked: [Marked<T>]) -> List<Item<T>> { marked.map(mark => mark.item) }
 
 // True if the marks put any two of these items in the right order.
-spec fn are_marked_well<T: Ordered + Copy>(marked: [Marked<T>]) -> Bool {
+spec fn are_marked_well<T: Ordered + Copy>(marked: [Marked<T>], tilt: Tilt) -> Bool {
   every a in marked {
-    every b in marked { goes_before(a, b) == reads_before(a.item, b.item) }
+    every b in marked {
+      goes_before(a, b, tilt) == reads_before(a.item, b.item, tilt)
+    }
   }
 }
 
 // An item that's alone at its spot needs no mark.
-proof fn marks_are_enough<T: Ordered + Copy>(marked: [Marked<T>]) {
-  require unmarked(marked).sorted(sits_before)
+proof fn marks_are_enough<T: Ordered + Copy>(marked: [Marked<T>], tilt: Tilt) {
+  require unmarked(marked).sorted((a, b) => sits_before(a, b, tilt))
   require every at, mark in marked {
     mark.goes_last == (shares_spot(marked, at) and holds_nan(mark.item.value))
   }
 
-  claim are_marked_well(marked)
+  claim are_marked_well(marked, tilt)
 
   prove every right in 0..marked.size {
     every left in 0..right {
@@ -29,22 +31,28 @@ proof fn marks_are_enough<T: Ordered + Copy>(marked: [Marked<T>]) {
   }
 }
 
-proof fn order_is_valid<T: Ordered + Copy>(marked: [Marked<T>]) {
-  require are_marked_well(marked)
+proof fn order_is_valid<T: Ordered + Copy>(marked: [Marked<T>], tilt: Tilt) {
+  require are_marked_well(marked, tilt)
 
-  claim is_strict_weak_order(marked, goes_before)
+  claim is_strict_weak_order(marked, (a, b) => goes_before(a, b, tilt))
 }
 
-proof fn marks_give_order<T: Ordered + Copy>(sorted: [Marked<T>], marked: [Marked<T>]) {
-  require are_marked_well(marked), sorted.sorted(goes_before), is_permutation(sorted, marked)
+proof fn marks_give_order<T: Ordered + Copy>(sorted: [Marked<T>], marked: [Marked<T>], tilt: Tilt) {
+  require are_marked_well(marked, tilt),
+    sorted.sorted((a, b) => goes_before(a, b, tilt)),
+    is_permutation(sorted, marked)
 
-  claim unmarked(sorted).sorted(reads_before)
+  claim is_in_order(unmarked(sorted), tilt)
 }
 
 spec fn sources_of<T: Copy>(marked: [Marked<T>]) -> List<Int> { marked.map(mark => mark.source) }
 
+spec fn read_as_tied<T: Ordered + Copy>(item: Item<T>, other: Item<T>, tilt: Tilt) -> Bool {
+  are_tied(item, other, (a, b) => reads_before(a, b, tilt))
+}
+
 // True if these are the row's items, and those that tie haven't changed places.
-spec fn follow_input<T: Ordered + Copy>(marked: [Marked<T>], row: [Item<T>]) -> Bool {
+spec fn follow_input<T: Ordered + Copy>(marked: [Marked<T>], row: [Item<T>], tilt: Tilt) -> Bool {
   is_permutation(sources_of(marked), range_list(0, row.size))
     and (every mark in marked {
       0 <= mark.source < row.size and identical(mark.item, row[mark.source])
@@ -52,7 +60,7 @@ spec fn follow_input<T: Ordered + Copy>(marked: [Marked<T>], row: [Item<T>]) -> 
     and every right in 0..marked.size {
       every left in 0..right {
         marked[left].source < marked[right].source
-          or not are_tied(marked[left].item, marked[right].item, reads_before)
+          or not read_as_tied(marked[left].item, marked[right].item, tilt)
       }
     }
 }
@@ -62,21 +70,27 @@ proof fn sort_follows_input<T: Ordered + Copy>(
   marked: [Marked<T>],
   row: [Item<T>],
   before: fn(Marked<T>, Marked<T>) -> Bool,
+  tilt: Tilt,
 ) {
-  require follow_input(marked, row), keeps_ties(sorted, marked, before)
+  require follow_input(marked, row, tilt), keeps_ties(sorted, marked, before)
   require every a in marked {
     every b in marked {
-      if are_tied(a.item, b.item, reads_before) { are_tied(a, b, before) }
+      if read_as_tied(a.item, b.item, tilt) { are_tied(a, b, before) }
     }
   }
 
-  claim follow_input(sorted, row)
+  claim follow_input(sorted, row, tilt)
 }
 
-proof fn ties_are_kept<T: Ordered + Copy>(marked: [Marked<T>], row: [Item<T>]) {
-  require follow_input(marked, row)
+proof fn ties_are_kept<T: Ordered + Copy>(marked: [Marked<T>], row: [Item<T>], tilt: Tilt) {
+  require follow_input(marked, row, tilt)
 
-  claim keeps_ties(unmarked(marked), row, reads_before)
+  claim keeps_reading_ties(unmarked(marked), row, tilt)
 
-  keeps_ties_by_indexes(unmarked(marked), row, sources_of(marked), reads_before)
+  keeps_ties_by_indexes(
+    unmarked(marked),
+    row,
+    sources_of(marked),
+    (a, b) => reads_before(a, b, tilt),
+  )
 }

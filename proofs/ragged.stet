@@ -2,8 +2,8 @@
 
 part of ragged
 
-spec fn in_band<T: Copy>(items: [Item<T>], axis: Bands, number: Int) -> List<Item<T>> {
-  items.filter(item => axis.index_of(item.y.center()) == number)
+spec fn in_band<T: Copy>(items: [Item<T>], axis: Bands, number: Int, tilt: Tilt) -> List<Item<T>> {
+  items.filter(item => axis.index_of(item.center_y(tilt)) == number)
 }
 
 // True if the row is the items of one band, in reading order and with their flags.
@@ -12,10 +12,13 @@ spec fn is_row<T: Ordered + Copy>(
   items: [Item<T>],
   axis: Bands,
   number: Int,
+  tilt: Tilt,
 ) -> Bool {
-  is_permutation(items_of(row), in_band(items, axis, number))
-    and items_of(row).sorted(reads_before)
-    and every entry in row { entry.straddles_rows == straddles(entry.item.y, axis) }
+  is_permutation(items_of(row), in_band(items, axis, number, tilt))
+    and is_in_order(items_of(row), tilt)
+    and every entry in row {
+      entry.straddles_rows == straddles(entry.item.center_y(tilt), entry.item.y, axis)
+    }
 }
 
 // True if the row's items that tie are still in the input's order.
@@ -24,53 +27,57 @@ spec fn is_stable<T: Ordered + Copy>(
   items: [Item<T>],
   axis: Bands,
   number: Int,
+  tilt: Tilt,
 ) -> Bool {
-  keeps_ties(items_of(row), in_band(items, axis, number), reads_before)
+  keeps_reading_ties(items_of(row), in_band(items, axis, number, tilt), tilt)
 }
 
 spec fn are_rows<T: Ordered + Copy>(
   found: [List<RowEntry<T>>],
   items: [Item<T>],
   axis: Bands,
+  tilt: Tilt,
 ) -> Bool {
-  every number, row in found { is_row(row, items, axis, number) }
+  every number, row in found { is_row(row, items, axis, number, tilt) }
 }
 
 proof fn none_is_lost<T: Ordered + Copy>(
   found: [List<RowEntry<T>>],
   items: [Item<T>],
   axis: Bands,
+  tilt: Tilt,
 ) {
-  require are_rows(found, items, axis)
-  require every item in items { axis.index_of(item.y.center()) < found.size }
+  require are_rows(found, items, axis, tilt)
+  require every item in items { axis.index_of(item.center_y(tilt)) < found.size }
 
   claim is_permutation(found.flat_map(row => items_of(row)), items)
 
-  first_rows_hold_first_bands(found, items, axis)
+  first_rows_hold_first_bands(found, items, axis, tilt)
 }
 
 proof fn first_rows_hold_first_bands<T: Ordered + Copy>(
   found: [List<RowEntry<T>>],
   items: [Item<T>],
   axis: Bands,
+  tilt: Tilt,
 ) {
-  require are_rows(found, items, axis)
+  require are_rows(found, items, axis, tilt)
   decreases found.size
 
   claim is_permutation(
     found.flat_map(row => items_of(row)),
-    items.filter(item => axis.index_of(item.y.center()) < found.size),
+    items.filter(item => axis.index_of(item.center_y(tilt)) < found.size),
   )
 
   if found.size > 0 {
     last = found.size - 1
-    first_rows_hold_first_bands(found[..last], items, axis)
+    first_rows_hold_first_bands(found[..last], items, axis, tilt)
   }
 }
 
-spec fn follow_bands<T: Copy>(found: [List<RowEntry<T>>], axis: Bands) -> Bool {
+spec fn follow_bands<T: Copy>(found: [List<RowEntry<T>>], axis: Bands, tilt: Tilt) -> Bool {
   every number, row in found {
-    every entry in row { axis.index_of(entry.item.y.center()) == number }
+    every entry in row { axis.index_of(entry.item.center_y(tilt)) == number }
   }
 }
 
@@ -82,10 +89,15 @@ spec fn come_from<T: Copy>(found: [List<RowEntry<T>>], items: [Item<T>]) -> Bool
   }
 }
 
-spec fn hold_all<T: Copy>(found: [List<RowEntry<T>>], items: [Item<T>], axis: Bands) -> Bool {
+spec fn hold_all<T: Copy>(
+  found: [List<RowEntry<T>>],
+  items: [Item<T>],
+  axis: Bands,
+  tilt: Tilt,
+) -> Bool {
   every item in items {
-    axis.index_of(item.y.center()) < found.size
-      and any entry in found[axis.index_of(item.y.center())] { identical(item, entry.item) }
+    axis.index_of(item.center_y(tilt)) < found.size
+      and any entry in found[axis.index_of(item.center_y(tilt))] { identical(item, entry.item) }
   }
 }
 
@@ -93,14 +105,36 @@ proof fn rows_follow_bands<T: Ordered + Copy>(
   found: [List<RowEntry<T>>],
   items: [Item<T>],
   axis: Bands,
+  tilt: Tilt,
 ) {
-  require are_rows(found, items, axis)
-  require every item in items { axis.index_of(item.y.center()) < found.size }
+  require are_rows(found, items, axis, tilt)
+  require every item in items { axis.index_of(item.center_y(tilt)) < found.size }
 
-  claim follow_bands(found, axis)
+  claim follow_bands(found, axis, tilt)
   claim come_from(found, items)
-  claim hold_all(found, items, axis)
-  claim every row in found { reads_left_to_right(row) }
+  claim hold_all(found, items, axis, tilt)
+  claim every row in found { reads_left_to_right(row, tilt) } by { order_goes_right(row, tilt) }
+}
+
+proof fn order_goes_right<T: Ordered + Copy>(row: [RowEntry<T>], tilt: Tilt) {
+  require is_in_order(items_of(row), tilt)
+
+  claim reads_left_to_right(row, tilt)
+
+  // Without this step the proof takes a long search, which importers would have to repeat.
+  prove every right in 0..row.size {
+    every left in 0..right {
+      straight_x(row[left].item, tilt) <= straight_x(row[right].item, tilt)
+    }
+  } by {
+    pair_goes_right(row[left].item, row[right].item, tilt)
+  }
+}
+
+proof fn pair_goes_right<T: Ordered + Copy>(a: Item<T>, b: Item<T>, tilt: Tilt) {
+  require not reads_before(b, a, tilt)
+
+  claim straight_x(a, tilt) <= straight_x(b, tilt)
 }
 
 proof fn row_follows_band<T: Ordered + Copy>(
@@ -108,31 +142,33 @@ proof fn row_follows_band<T: Ordered + Copy>(
   items: [Item<T>],
   axis: Bands,
   number: Int,
+  tilt: Tilt,
 ) {
-  require is_row(row, items, axis, number)
+  require is_row(row, items, axis, number, tilt)
 
   claim every entry in row {
-    axis.index_of(entry.item.y.center()) == number
+    axis.index_of(entry.item.center_y(tilt)) == number
       and any item in items { identical(item, entry.item) }
   }
 
   claim every item in items {
-    if axis.index_of(item.y.center()) == number {
+    if axis.index_of(item.center_y(tilt)) == number {
       any entry in row { identical(item, entry.item) }
     }
   }
 
-  claim reads_left_to_right(row)
+  claim reads_left_to_right(row, tilt) by { order_goes_right(row, tilt) }
 }
 
 proof fn rows_are_filled<T: Ordered + Copy>(
   found: [List<RowEntry<T>>],
   items: [Item<T>],
   axis: Bands,
+  tilt: Tilt,
 ) {
-  require hold_all(found, items, axis)
+  require hold_all(found, items, axis, tilt)
   require every number in 0..found.size {
-    any item in items { axis.index_of(item.y.center()) == number }
+    any item in items { axis.index_of(item.center_y(tilt)) == number }
   }
 
   claim every row in found { not row.is_empty() }
@@ -143,12 +179,13 @@ proof fn rows_fit<T: Ordered + Copy>(
   items: [Item<T>],
   axis: Bands,
   tolerance: Int,
+  tilt: Tilt,
 ) {
-  require follow_bands(found, axis), come_from(found, items)
+  require follow_bands(found, axis, tilt), come_from(found, items)
   require every a in items {
     every b in items {
-      if axis.index_of(a.y.center()) == axis.index_of(b.y.center()) {
-        twice_center(a.y) - twice_center(b.y) <= 2 * tolerance
+      if axis.index_of(a.center_y(tilt)) == axis.index_of(b.center_y(tilt)) {
+        straight_y(a, tilt) - straight_y(b, tilt) <= in_steps(tolerance)
       }
     }
   }
@@ -156,19 +193,19 @@ proof fn rows_fit<T: Ordered + Copy>(
   claim every row in found {
     every a in row {
       every b in row {
-        twice_center(a.item.y) - twice_center(b.item.y) <= 2 * tolerance
+        straight_y(a.item, tilt) - straight_y(b.item, tilt) <= in_steps(tolerance)
       }
     }
   }
 }
 
-proof fn rows_descend<T: Ordered + Copy>(found: [List<RowEntry<T>>], axis: Bands) {
-  require follow_bands(found, axis)
+proof fn rows_descend<T: Ordered + Copy>(found: [List<RowEntry<T>>], axis: Bands, tilt: Tilt) {
+  require follow_bands(found, axis, tilt)
 
   claim every lower in 0..found.size {
     every upper in 0..lower {
       every a in found[upper] {
-        every b in found[lower] { twice_center(a.item.y) < twice_center(b.item.y) }
+        every b in found[lower] { straight_y(a.item, tilt) < straight_y(b.item, tilt) }
       }
     }
   }
@@ -178,48 +215,85 @@ proof fn ties_are_broken<T: Ordered + Copy>(
   found: [List<RowEntry<T>>],
   items: [Item<T>],
   axis: Bands,
+  tilt: Tilt,
 ) {
-  require are_rows(found, items, axis)
+  require are_rows(found, items, axis, tilt)
 
-  claim every row in found { breaks_ties(row) }
+  claim every row in found { breaks_ties(row, tilt) } by { row_breaks_ties(row, tilt) }
+}
+
+proof fn row_breaks_ties<T: Ordered + Copy>(row: [RowEntry<T>], tilt: Tilt) {
+  require is_in_order(items_of(row), tilt)
+
+  claim breaks_ties(row, tilt)
+
+  prove every right in 0..row.size {
+    every left in 0..right { breaks_tie(row[left].item, row[right].item, tilt) }
+  } by {
+    pair_breaks_tie(row[left].item, row[right].item, tilt)
+  }
+}
+
+proof fn pair_breaks_tie<T: Ordered + Copy>(a: Item<T>, b: Item<T>, tilt: Tilt) {
+  require not reads_before(b, a, tilt)
+
+  claim breaks_tie(a, b, tilt)
+
+  if straight_x(a, tilt) == straight_x(b, tilt) {
+    lower_stays_lower(
+      b.x.twice_center() - a.x.twice_center(),
+      b.y.twice_center() - a.y.twice_center(),
+      tilt,
+    )
+  }
+}
+
+// A move that's vertical once it's straightened still goes down if it did before.
+proof fn lower_stays_lower(dx: Int, dy: Int, tilt: Int) {
+  require 1000 * dx + tilt * dy == 0
+
+  claim if dy == 0 { dx == 0 }
+  claim if dy > 0 { 1000 * dy - tilt * dx > 0 }
 }
 
 proof fn flags_are_exact<T: Ordered + Copy>(
   found: [List<RowEntry<T>>],
   items: [Item<T>],
   axis: Bands,
+  tilt: Tilt,
 ) {
-  require follow_bands(found, axis), come_from(found, items), hold_all(found, items, axis)
+  require follow_bands(found, axis, tilt),
+    come_from(found, items),
+    hold_all(found, items, axis, tilt)
   require every row in found {
-    every entry in row { entry.straddles_rows == straddles(entry.item.y, axis) }
+    every entry in row {
+      entry.straddles_rows == straddles(entry.item.center_y(tilt), entry.item.y, axis)
+    }
   }
 
-  require axis.has_borders_between(items.map(item => item.y).map(extent => extent.center()))
+  require axis.has_borders_between(centers_y(items, tilt))
 
   claim every number, row in found {
     every entry in row {
       entry.straddles_rows == any other in 0..found.size {
-        other != number and found[other].any(b => reaches_past(entry.item.y, b.item.y))
+        other != number
+          and found[other].any(
+            b => reaches_past(entry.item.y, straight_y(b.item, tilt) - straight_y(entry.item, tilt))
+          )
       }
     }
   } by {
-    straddling_is_exact(entry.item.y, items.map(item => item.y), axis)
+    straddling_is_exact(entry.item.center_y(tilt), entry.item.y, centers_y(items, tilt), axis)
   }
 }
 
-proof fn straddling_is_exact(extent: Extent, extents: [Extent], axis: Bands) {
-  require axis.has_borders_between(extents.map(other => other.center())), extents.has(extent)
+proof fn straddling_is_exact(center: Position, extent: Extent, centers: [Position], axis: Bands) {
+  require axis.has_borders_between(centers), centers.has(center)
 
-  claim straddles(extent, axis) == any other in extents {
-    axis.index_of(other.center()) != axis.index_of(extent.center()) and reaches_past(extent, other)
+  claim straddles(center, extent, axis) == any other in centers {
+    axis.index_of(other) != axis.index_of(center) and reaches_past(extent, other - center)
   }
 
   // Only the nearest center of each neighboring band has to be looked at.
-  bands.overrun_is_exact(
-    axis,
-    extents.map(other => other.center()),
-    2 * extent.start,
-    extent.center(),
-    2 * extent.end,
-  )
+  bands.overrun_is_exact(axis, centers, center - extent.reach(), center, center + extent.reach())
 }

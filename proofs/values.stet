@@ -41,8 +41,8 @@ proof fn use_laws<T: Ordered + Copy>(entry: GridEntry<T>) {
   grid_ignores_shift([item], [item], 0, 0, 0, 0)
 
   // Whole lines.
-  rows_keep_lines_whole([item], 0, item.y.center(), item.y.center(), 0, item, item)
+  rows_keep_lines_whole([item], 0, item.center_y(0), item.center_y(0), 0, item, item, 0)
 
   // Whole columns.
-  grid_keeps_columns_whole([item], 0, 0, item.x.center(), item.x.center(), 0, entry, entry)
+  grid_keeps_columns_whole([item], 0, 0, item.center_x(0), item.center_x(0), 0, entry, entry, 0)
 }

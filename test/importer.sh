@@ -14,7 +14,7 @@ stet add "$package" local/ragged
 cat > src/main.stet <<'END'
 must not panic
 
-import local/ragged { Extent, Item, Tolerance }
+import local/ragged { Extent, Item, Tilt, Tolerance }
 
 // A type that the package has never seen.
 pub data Word { text: Text, page: Int }
@@ -25,6 +25,18 @@ pub fn read_all(items: [Item<(Word, F64)>], down: Tolerance) -> List<Item<(Word,
   claim is_permutation(result, items)
 
   ragged.rows(items, down).flat_map(row => row.map(entry => entry.item))
+}
+
+// A caller that gives no tilt can state the rules in its own words, with no straightening in them.
+pub proof fn rows_fit_and_go_right(items: [Item<Word>], down: Tolerance) {
+  claim every row in ragged.rows(items, down) {
+    every right, b in row {
+      every a in row[..right] {
+        (a.item.y.start + a.item.y.end) - (b.item.y.start + b.item.y.end) <= 2 * down
+          and a.item.x.start + a.item.x.end <= b.item.x.start + b.item.x.end
+      }
+    }
+  }
 }
 
 pub proof fn ignores_order(
@@ -69,10 +81,41 @@ pub proof fn ignores_shift(
   ragged.grid_ignores_shift(items, moved, dx, dy, down, across)
 }
 
+pub proof fn ignores_order_at_a_tilt(items: [Item<Word>], shuffled: [Item<Word>], tilt: Tilt) {
+  require is_permutation(shuffled, items)
+
+  claim identical(ragged.rows(shuffled, 5, tilt), ragged.rows(items, 5, tilt))
+  claim identical(ragged.grid(shuffled, 5, 9, tilt), ragged.grid(items, 5, 9, tilt))
+
+  ragged.tilted_rows_ignore_order(items, shuffled, 5, tilt)
+  ragged.tilted_grid_ignores_order(items, shuffled, 5, 9, tilt)
+}
+
+pub proof fn ignores_shift_at_a_tilt(
+  items: [Item<Word>],
+  moved: [Item<Word>],
+  dx: Int,
+  dy: Int,
+  tilt: Tilt,
+) {
+  require moved.size == items.size
+  require every at, item in items {
+    moved[at].value == item.value
+      and is_moved(item.x, moved[at].x, dx)
+      and is_moved(item.y, moved[at].y, dy)
+  }
+
+  claim ragged.rows(moved, 5, tilt).size == ragged.rows(items, 5, tilt).size
+  claim ragged.grid(moved, 5, 9, tilt).column_count == ragged.grid(items, 5, 9, tilt).column_count
+
+  ragged.tilted_rows_ignore_shift(items, moved, dx, dy, 5, tilt)
+  ragged.tilted_grid_ignores_shift(items, moved, dx, dy, 5, 9, tilt)
+}
+
 fn main() { Console.print("{read_all([], 0).size} {ragged.grid<Word>([], 0, 0).cell(0, 0).size}") }
 END
 
-for law in $(sed -n 's/^pub proof fn \([a-z_]*\).*/\1/p' "$package/laws.stet"); do
+for law in $(sed -n 's/^pub proof fn \([a-z_]*\).*/\1/p' "$package"/*laws.stet); do
   grep -q "ragged\.$law(" src/main.stet || { echo "This script has to use $law."; exit 1; }
 done
 

@@ -9,6 +9,24 @@ pub fn boxed(text: Str, left: Int, right: Int, top: Int, bottom: Int) -> Item<Te
   Item { value: text, x: Extent.between(left, right), y: Extent.between(top, bottom) }
 }
 
-pub fn lines(items: [Item<Text>], tolerance: ragged.Tolerance) -> List<Text> {
-  ragged.rows(items, tolerance).map(row => row.map(entry => entry.item.value).join(" "))
+pub fn point(text: Str, x: Int, y: Int) -> Item<Text> { boxed(text, x, x, y, y) }
+
+// Two lines of two words, at a tilt of 50.
+pub fn tilted_form() -> List<Item<Text>> {
+  centers = [("Name:", 100, 100), ("Ada", 900, 140), ("Born:", 98, 140), ("1815", 898, 180)]
+  centers.map(((text, x, y)) => boxed(text, x - 40, x + 40, y - 10, y + 10))
+}
+
+// Points at the least and greatest positions, named by their x and then their y.
+pub fn far_corners() -> List<Item<Text>> {
+  (low, high) = (Int.min_value(), Int.max_value())
+  [point("LL", low, low), point("LG", low, high), point("GL", high, low), point("GG", high, high)]
+}
+
+pub fn lines(
+  items: [Item<Text>],
+  tolerance: ragged.Tolerance,
+  tilt: ragged.Tilt = 0,
+) -> List<Text> {
+  ragged.rows(items, tolerance, tilt).map(row => row.map(entry => entry.item.value).join(" "))
 }

@@ -25,6 +25,14 @@ test "a negative tolerance is refused, even with no items" {
   expect is_refused(() => { _ = ragged.grid(items, 0, tolerance) }) == (tolerance < 0)
 }
 
+test "a tilt out of range is refused, even with no items" {
+  items = List.filled(each(0, 2), word("a", 0, 0))
+  tilt = each(Int.min_value(), -201, -200, 200, 201, Int.max_value())
+  is_allowed = -200 <= tilt <= 200
+  expect is_refused(() => { _ = ragged.rows(items, 0, tilt) }) != is_allowed
+  expect is_refused(() => { _ = ragged.grid(items, 0, 0, tilt) }) != is_allowed
+}
+
 test "an extent that ends before it starts is refused" {
   start = each(Int.min_value(), 0, 1, Int.max_value())
   end = each(Int.min_value(), 0, 1, Int.max_value())

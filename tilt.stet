@@ -1,0 +1,48 @@
+// Where an item counts as being, once a tilted page is straightened.
+
+part of ragged
+
+// How far a line falls for each 1,000 units to the right. A negative tilt rises.
+pub type Tilt = Int where -200 <= it <= 200
+
+// A center can be halfway between two units, and a tilt moves it by thousandths of that. So
+// positions are counted in steps this small, and nothing is rounded.
+const steps_per_unit = 2000
+
+fn Item.center_x(self, tilt: Tilt) -> Position {
+  claim result == straight_x(self, tilt)
+
+  1000 * @x.twice_center() + i128(tilt) * @y.twice_center()
+}
+
+fn Item.center_y(self, tilt: Tilt) -> Position {
+  claim result == straight_y(self, tilt)
+
+  1000 * @y.twice_center() - i128(tilt) * @x.twice_center()
+}
+
+fn centers_x<T>(items: [Item<T>], tilt: Tilt) -> List<Position> {
+  items.map(item => item.center_x(tilt))
+}
+
+fn centers_y<T>(items: [Item<T>], tilt: Tilt) -> List<Position> {
+  items.map(item => item.center_y(tilt))
+}
+
+fn Extent.twice_center(self) -> i128 { i128(@start) + @end }
+
+// The steps from an extent's center to either end, which are the same at any tilt.
+fn Extent.reach(self) -> Distance { 1000 * (i128(@end) - @start) }
+
+// The terms that the claims use. In steps, a center (x, y) counts as being at
+// (x + tilt × y / 1000, y − tilt × x / 1000).
+
+spec fn straight_x<T>(item: Item<T>, tilt: Int) -> Int {
+  1000 * (item.x.start + item.x.end) + tilt * (item.y.start + item.y.end)
+}
+
+spec fn straight_y<T>(item: Item<T>, tilt: Int) -> Int {
+  1000 * (item.y.start + item.y.end) - tilt * (item.x.start + item.x.end)
+}
+
+spec fn in_steps(units: Int) -> Int { 2000 * units }
