@@ -1,6 +1,6 @@
 // Compares the package with a slow model that follows the spec's words, on generated pages.
 
-import ragged { Extent, GridEntry, Item, Tolerance }
+import ragged { Extent, GridEntry, Item, Tilt, Tolerance }
 import random
 
 // Small numbers, so that centers, gaps and whole items often tie.
@@ -16,7 +16,25 @@ fn page_of(marks: [Mark]) -> List<Item<Int>> {
   })
 }
 
-fn twice_center(extent: Extent) -> i128 { i128(extent.start) + extent.end }
+// The model measures in 4,000ths of a unit, where each division below is exact.
+const unit: i128 = 4000
+
+data Span { center: i128, length: i128 }
+data Straightened { item: Item<Int>, x: Span, y: Span }
+
+fn span_of(extent: Extent) -> Span {
+  (start, end) = (unit * extent.start, unit * extent.end)
+  Span { center: (start + end) / 2, length: end - start }
+}
+
+fn straighten(item: Item<Int>, tilt: Int) -> Straightened {
+  (x, y) = (span_of(item.x), span_of(item.y))
+  Straightened {
+    item,
+    x: Span { ..x, center: x.center + tilt * y.center / 1000 },
+    y: Span { ..y, center: y.center - tilt * x.center / 1000 },
+  }
+}
 
 fn split(centers: [i128], limit: i128) -> List<List<i128>> {
   if centers.is_empty() { return [] }
@@ -32,40 +50,46 @@ fn split(centers: [i128], limit: i128) -> List<List<i128>> {
   split(centers[..best], limit) + split(centers[best..], limit)
 }
 
-fn band_of(bands: [List<i128>], extent: Extent) -> Int {
-  bands.find_where(band => band.has(twice_center(extent))) else panic("it's in no band")
+fn band_of(bands: [List<i128>], span: Span) -> Int {
+  bands.find_where(band => band.has(span.center)) else panic("it's in no band")
 }
 
-fn reaches_another(bands: [List<i128>], extent: Extent) -> Bool {
+fn reaches_another(bands: [List<i128>], span: Span) -> Bool {
   bands.any(
-    band => not band.has(twice_center(extent))
-      and band.any(center => { 2 * i128(extent.start) < center < 2 * i128(extent.end) })
+    band => not band.has(span.center)
+      and band.any(center => -span.length / 2 < center - span.center < span.length / 2)
   )
 }
 
-fn expect_as_modeled(items: [Item<Int>], row_tolerance: Tolerance, column_tolerance: Tolerance) {
-  rows = split(items.map(item => twice_center(item.y)).sorted(), 2 * i128(row_tolerance))
-  columns = split(items.map(item => twice_center(item.x)).sorted(), 2 * i128(column_tolerance))
-  cells = items.map(item => (band_of(rows, item.y), band_of(columns, item.x)))
-  across = items.sorted_by(item => {
-    (twice_center(item.x), twice_center(item.y), item.x.start, item.y.start, item.value)
+fn expect_as_modeled(
+  items: [Item<Int>],
+  row_tolerance: Tolerance,
+  column_tolerance: Tolerance,
+  tilt: Tilt,
+) {
+  page = items.map(item => straighten(item, tilt))
+  rows = split(page.map(box => box.y.center).sorted(), unit * row_tolerance)
+  columns = split(page.map(box => box.x.center).sorted(), unit * column_tolerance)
+  cells = page.map(box => (band_of(rows, box.y), band_of(columns, box.x)))
+  across = page.sorted_by(box => {
+    (box.x.center, box.y.center, -box.x.length, -box.y.length, box.item.value)
   })
 
   expected = List.filled_by(rows.size, row => {
-    across.filter(item => band_of(rows, item.y) == row).map(item => GridEntry {
-      item,
-      column: band_of(columns, item.x),
-      straddles_rows: reaches_another(rows, item.y),
-      straddles_columns: reaches_another(columns, item.x),
-      shares_cell: cells.count(cell => cell == (row, band_of(columns, item.x))) > 1,
+    across.filter(box => band_of(rows, box.y) == row).map(box => GridEntry {
+      item: box.item,
+      column: band_of(columns, box.x),
+      straddles_rows: reaches_another(rows, box.y),
+      straddles_columns: reaches_another(columns, box.x),
+      shares_cell: cells.count(cell => cell == (row, band_of(columns, box.x))) > 1,
     })
   })
 
-  grid = ragged.grid(items, row_tolerance, column_tolerance)
+  grid = ragged.grid(items, row_tolerance, column_tolerance, tilt)
   expect grid.rows == expected
   expect grid.column_count == columns.size
 
-  plain = ragged.rows(items, row_tolerance)
+  plain = ragged.rows(items, row_tolerance, tilt)
   expect plain.map(row => row.map(entry => (entry.item, entry.straddles_rows)))
     == expected.map(row => row.map(entry => (entry.item, entry.straddles_rows)))
 
@@ -76,19 +100,48 @@ fn expect_as_modeled(items: [Item<Int>], row_tolerance: Tolerance, column_tolera
   }
 }
 
-test "a crowded page comes out as modeled" (marks: List<Mark>, down: Slack, across: Slack) {
-  expect_as_modeled(page_of(marks), down, across)
+test "a crowded page comes out as modeled" (
+  marks: List<Mark>,
+  down: Slack,
+  across: Slack,
+  tilt: Tilt,
+) {
+  // Straightened centers tie most often at round tilts.
+  for tried in [0, tilt, 100, -125, 200, -200] {
+    expect_as_modeled(page_of(marks), down, across, tried)
+  }
 }
 
-test "any page comes out as modeled" (items: List<Item<Int>>, down: Tolerance, across: Tolerance) {
-  expect_as_modeled(items, down, across)
+test "any page comes out as modeled" (
+  items: List<Item<Int>>,
+  down: Tolerance,
+  across: Tolerance,
+  tilt: Tilt,
+) {
+  for tried in [0, tilt] { expect_as_modeled(items, down, across, tried) }
 }
 
-test "a shuffle changes nothing" (marks: List<Mark>, down: Slack, across: Slack, seed: u16) {
+test "the largest extents and tolerances come out as modeled" {
+  (low, high) = (Int.min_value(), Int.max_value())
+  extents = [Extent.between(low, low), Extent.between(low, high), Extent.between(high, high)]
+  items = extents.flat_map(x => extents.map(y => Item { value: 0, x, y }))
+  expect_as_modeled(items, each(0, high), each(0, high), each(-200, -1, 1, 200))
+}
+
+test "a shuffle changes nothing" (
+  marks: List<Mark>,
+  down: Slack,
+  across: Slack,
+  tilt: Tilt,
+  seed: u16,
+) {
   items = page_of(marks)
   var shuffled = copy items, rng = random.new(seed)
   rng.shuffle(edit shuffled)
-  expect ragged.grid(shuffled, down, across).rows == ragged.grid(items, down, across).rows
+  for tried in [0, tilt] {
+    expect ragged.grid(shuffled, down, across, tried).rows
+      == ragged.grid(items, down, across, tried).rows
+  }
 }
 
 fn moved(item: Item<Int>, dx: Int, dy: Int) -> Item<Int> {
@@ -103,11 +156,14 @@ test "a shift changes nothing else" (
   marks: List<Mark>,
   down: Slack,
   across: Slack,
+  tilt: Tilt,
   dx: i32,
   dy: i32,
 ) {
   items = page_of(marks)
-  before = ragged.grid(items, down, across).rows
-  after = ragged.grid(items.map(item => moved(item, dx, dy)), down, across).rows
-  expect after == before.map(row => row.map(e => GridEntry { ..e, item: moved(e.item, dx, dy) }))
+  for tried in [0, tilt] {
+    before = ragged.grid(items, down, across, tried).rows
+    after = ragged.grid(items.map(item => moved(item, dx, dy)), down, across, tried).rows
+    expect after == before.map(row => row.map(e => GridEntry { ..e, item: moved(e.item, dx, dy) }))
+  }
 }
