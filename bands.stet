@@ -10,8 +10,9 @@ pub type Position = i128 where -(1 << 75) <= it < 1 << 75
 // The gap between two bands, from the last center of one to the first center of the next.
 type Border { before: Distance, after: Distance }
 
-// Borders are measured from the least center, so they can't depend on where the items sit.
-pub type Bands { origin: Position, borders: List<Border>, pub readonly count: Size }
+// Borders are measured from the least center, so they can't depend on where the items sit. So is
+// `end`, which is the greatest center.
+pub type Bands { origin: Position, borders: List<Border>, end: Distance, pub readonly count: Size }
   claim are_in_order(@borders)
 
 spec fn are_in_order(borders: [Border]) -> Bool {
@@ -41,9 +42,10 @@ pub fn Bands.new(centers: [Position], limit: Distance) -> Bands {
   claim result.has_borders_between(centers)
 
   sorted = centers.sorted()
-  origin = sorted.first() else return Bands { origin: 0, borders: [], count: 0 }
+  origin = sorted.first() else return Bands { origin: 0, borders: [], end: 0, count: 0 }
   borders = find_borders(sorted.map(center => Distance(center - origin)), limit)
-  bands = Bands { origin, borders, count: borders.size + 1 }
+  end = Distance(sorted[sorted.size - 1] - origin)
+  bands = Bands { origin, borders, end, count: borders.size + 1 }
   prove bands.has_borders_between(centers)
   prove every band in 0..bands.count {
     any center in centers { bands.index_of(center) == band }
@@ -128,6 +130,22 @@ pub fn Bands.index_of(self, center: Position) -> Size {
 
   @borders.partition_point(border => @origin + border.after <= center)
 }
+
+// Adds up how far each band runs, from its least center to its greatest.
+pub fn Bands.total_spread(self) -> i128 {
+  var total: i128 = 0
+  for band in 0..@borders.size + 1 {
+    invariant -band * (1 << 76) <= total <= band * (1 << 76)
+
+    total += @end_of(band) - @start_of(band)
+  }
+
+  total
+}
+
+fn Bands.start_of(self, band: Int) -> i128 { @borders.get(band - 1)?.after else 0 }
+
+fn Bands.end_of(self, band: Int) -> i128 { @borders.get(band)?.before else @end }
 
 // True if `from..to` reaches past a center of some other band. Ending on one isn't enough.
 pub fn Bands.is_overrun(self, band: Size, from: i128, to: i128) -> Bool {

@@ -5,6 +5,11 @@ test "bands are numbered from the least center, whatever order the centers come 
   expect centers.map(center => bands.index_of(center)) == [2, 0, 1, 2, 0, 1]
 }
 
+test "the total spread leaves out the gaps between bands" {
+  expect Bands.new([42, -9, 20, 40, -10, 20], 2).total_spread() == 3
+  expect Bands.new([], 2).total_spread() == 0
+}
+
 test "no centers make no bands" { expect Bands.new([], 5).count == 0 }
 
 test "the farthest centers can be in one band, or in two" {

@@ -74,12 +74,7 @@ pub proof fn tilted_rows_ignore_shift<T: Ordered + Copy>(
 
   axis = settle(centers_y(items, tilt), tolerance)
   moved_axis = settle(centers_y(moved, tilt), tolerance)
-  settling_follows_shift(
-    centers_y(items, tilt),
-    centers_y(moved, tilt),
-    straight_dy(dx, dy, tilt),
-    tolerance,
-  )
+  row_bands_follow_shift(items, moved, dx, dy, tolerance, tilt)
   prove every number, row in before { is_shifted_row(row, after[number], dx, dy) } by {
     row_follows_shift(row, after[number], items, moved, axis, moved_axis, dx, dy, number, tilt)
   }
@@ -104,12 +99,7 @@ pub proof fn tilted_grid_ignores_shift<T: Ordered + Copy>(
   claim every number, row in before.rows { is_shifted_grid_row(row, after.rows[number], dx, dy) }
 
   tilted_rows_ignore_shift(items, moved, dx, dy, row_tolerance, tilt)
-  settling_follows_shift(
-    centers_x(items, tilt),
-    centers_x(moved, tilt),
-    straight_dx(dx, dy, tilt),
-    column_tolerance,
-  )
+  column_bands_follow_shift(items, moved, dx, dy, column_tolerance, tilt)
   plain = rows(items, row_tolerance, tilt)
   moved_plain = rows(moved, row_tolerance, tilt)
   axis = settle(centers_x(items, tilt), column_tolerance)

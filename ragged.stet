@@ -6,7 +6,7 @@
 
 pub module
 
-part tilt, order, laws, level_laws, floats
+part tilt, search, order, laws, level_laws, floats
 part proofs/order, proofs/ragged, proofs/grid, proofs/laws, proofs/floats, proofs/values
 
 import ./bands { Bands, Position }

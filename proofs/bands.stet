@@ -137,6 +137,7 @@ pub proof fn keeps_group(
   origin = sorted[0]
   offsets = sorted.map(center => Distance(center - origin))
   prove bands.origin == origin and identical(bands.borders, find_borders(offsets, limit))
+  prove every border in bands.borders { is_deserved(border, offsets, limit) }
   keeps_order(bands, a, b)
   if bands.index_of(a) < bands.index_of(b) {
     border = bands.borders[bands.index_of(a)]

@@ -69,6 +69,52 @@ proof fn settling_follows_shift(
   }
 }
 
+proof fn row_bands_follow_shift<T: Copy>(
+  items: [Item<T>],
+  moved: [Item<T>],
+  dx: Int,
+  dy: Int,
+  tolerance: Tolerance,
+  tilt: Tilt,
+) {
+  require moved.size == items.size, items.size <= Size.max_items()
+  require every at, item in items { is_shifted(item, moved[at], dx, dy) }
+
+  spec axis = settle(centers_y(items, tilt), tolerance)
+  spec moved_axis = settle(centers_y(moved, tilt), tolerance)
+
+  claim moved_axis.count == axis.count
+  claim every at, item in items {
+    agree(axis, item.center_y(tilt), moved_axis, moved[at].center_y(tilt), item.y)
+  }
+
+  shift = straight_dy(dx, dy, tilt)
+  settling_follows_shift(centers_y(items, tilt), centers_y(moved, tilt), shift, tolerance)
+}
+
+proof fn column_bands_follow_shift<T: Copy>(
+  items: [Item<T>],
+  moved: [Item<T>],
+  dx: Int,
+  dy: Int,
+  tolerance: Tolerance,
+  tilt: Tilt,
+) {
+  require moved.size == items.size, items.size <= Size.max_items()
+  require every at, item in items { is_shifted(item, moved[at], dx, dy) }
+
+  spec axis = settle(centers_x(items, tilt), tolerance)
+  spec moved_axis = settle(centers_x(moved, tilt), tolerance)
+
+  claim moved_axis.count == axis.count
+  claim every at, item in items {
+    agree(axis, item.center_x(tilt), moved_axis, moved[at].center_x(tilt), item.x)
+  }
+
+  shift = straight_dx(dx, dy, tilt)
+  settling_follows_shift(centers_x(items, tilt), centers_x(moved, tilt), shift, tolerance)
+}
+
 spec fn is_shifted_row<T: Copy>(
   row: [RowEntry<T>],
   moved: [RowEntry<T>],

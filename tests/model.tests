@@ -1,6 +1,6 @@
 // Compares the package with a slow model that follows the spec's words, on generated pages.
 
-import ragged { Extent, GridEntry, Item, Tilt, Tolerance }
+import ragged { Extent, GridEntry, Item, Tilt, TiltLimit, Tolerance }
 import random
 
 // Small numbers, so that centers, gaps and whole items often tie.
@@ -166,4 +166,55 @@ test "a shift changes nothing else" (
     after = ragged.grid(items.map(item => moved(item, dx, dy)), down, across, tried).rows
     expect after == before.map(row => row.map(e => GridEntry { ..e, item: moved(e.item, dx, dy) }))
   }
+}
+
+data Trial { tilt: Int, rows: List<List<i128>> }
+
+fn keep_least(edit trials: List<Trial>, measure: fn(Trial) -> i128) {
+  least = trials.map(measure).min()
+  trials.retain(trial => measure(trial) == least)
+}
+
+fn expect_tilt_as_modeled(items: [Item<Int>], tolerance: Tolerance, limit: TiltLimit) {
+  var trials = List<Trial>()
+  for tilt in -limit..=limit {
+    centers = items.map(item => straighten(item, tilt).y.center)
+    trials.push(Trial { tilt, rows: split(centers.sorted(), unit * tolerance) })
+  }
+
+  keep_least(edit trials, trial => trial.rows.size)
+  keep_least(edit trials, trial => trial.rows.sum(row => row[row.size - 1] - row[0]))
+  keep_least(edit trials, trial => trial.tilt.abs())
+  expect trials.map(trial => trial.tilt).max() == ragged.find_tilt(items, tolerance, limit)
+}
+
+test "a crowded page's tilt is found as modeled" (
+  marks: List<Mark>,
+  down: Slack,
+  limit: TiltLimit,
+) {
+  expect_tilt_as_modeled(page_of(marks), down, limit)
+}
+
+test "a wide page's tilt is found as modeled" (
+  spots: List<(Edge, Edge)>,
+  down: Slack,
+  limit: TiltLimit,
+) {
+  // These points line up exactly at many tilts, which then tie.
+  items = spots.map(((x, y)) => Item {
+    value: 0,
+    x: Extent.between(100 * x, 100 * x),
+    y: Extent.between(3 * y, 3 * y),
+  })
+
+  expect_tilt_as_modeled(items, down, limit)
+}
+
+test "any page's tilt is found as modeled" (
+  items: List<Item<Int>>,
+  down: Tolerance,
+  limit: TiltLimit,
+) {
+  expect_tilt_as_modeled(items, down, limit)
 }

@@ -23,6 +23,7 @@ test "a negative tolerance is refused, even with no items" {
   expect is_refused(() => { _ = ragged.rows(items, tolerance) }) == (tolerance < 0)
   expect is_refused(() => { _ = ragged.grid(items, tolerance, 0) }) == (tolerance < 0)
   expect is_refused(() => { _ = ragged.grid(items, 0, tolerance) }) == (tolerance < 0)
+  expect is_refused(() => { _ = ragged.find_tilt(items, tolerance, 0) }) == (tolerance < 0)
 }
 
 test "a tilt out of range is refused, even with no items" {
@@ -31,6 +32,12 @@ test "a tilt out of range is refused, even with no items" {
   is_allowed = -200 <= tilt <= 200
   expect is_refused(() => { _ = ragged.rows(items, 0, tilt) }) != is_allowed
   expect is_refused(() => { _ = ragged.grid(items, 0, 0, tilt) }) != is_allowed
+}
+
+test "a limit out of range is refused, even with no items" {
+  items = List.filled(each(0, 2), word("a", 0, 0))
+  limit = each(Int.min_value(), -1, 0, 200, 201, Int.max_value())
+  expect is_refused(() => { _ = ragged.find_tilt(items, 0, limit) }) != (0 <= limit <= 200)
 }
 
 test "an extent that ends before it starts is refused" {

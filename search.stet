@@ -1,0 +1,41 @@
+// Finds a page's tilt by trying each one. The count of rows can rise and fall from one tilt to the
+// next, so a search that skipped some could miss the best.
+
+part of ragged
+
+// The steepest tilt to try, in either direction.
+pub type TiltLimit = Int where 0 <= it <= 200
+
+// Returns the tilt within the limit that gives the fewest rows. A tie goes to the one whose rows'
+// spreads add up to the least, then to the one nearest 0, and then to the positive one.
+//
+// This is a guess, and can be wrong where few lines have more than one item, as in a plain list.
+pub fn find_tilt<T>(items: [Item<T>], tolerance: Tolerance, limit: TiltLimit) -> Tilt {
+  claim never panics
+  claim terminates
+  claim -limit <= result <= limit
+  claim every tilt in -limit..=limit {
+    rank(items, tolerance, result) <= rank(items, tolerance, tilt)
+  }
+
+  var best: Tilt = limit, best_rank = rank(items, tolerance, limit)
+  for tilt in -limit..limit {
+    invariant -limit <= best <= limit and best_rank == rank(items, tolerance, best)
+    invariant best_rank <= rank(items, tolerance, limit)
+    invariant every earlier in -limit..tilt { best_rank <= rank(items, tolerance, earlier) }
+
+    tilt_rank = rank(items, tolerance, tilt)
+    if tilt_rank < best_rank { (best, best_rank) = (tilt, tilt_rank) }
+  }
+
+  best
+}
+
+// The better tilt has the lesser rank, and no two tie.
+fn rank<T>(items: [Item<T>], tolerance: Tolerance, tilt: Tilt) -> (Size, i128, Int, Bool) {
+  claim never panics
+  claim terminates
+
+  row_bands = settle(centers_y(items, tilt), tolerance)
+  (row_bands.count, row_bands.total_spread(), tilt.abs(), tilt < 0)
+}
