@@ -40,6 +40,7 @@ pub fn Bands.new(centers: [Position], limit: Distance) -> Bands {
   }
 
   claim result.has_borders_between(centers)
+  claim result.has_ends_of(centers)
 
   sorted = centers.sorted()
   origin = sorted.first() else return Bands { origin: 0, borders: [], end: 0, count: 0 }
@@ -64,6 +65,15 @@ pub spec fn Bands.has_borders_between(self, centers: [Position]) -> Bool {
       and (any center in centers { center == @origin + border.after })
       and every center in centers { not (border.before < center - @origin < border.after) }
   }
+}
+
+// True if the bands run from the least center to the greatest, and are all counted.
+pub spec fn Bands.has_ends_of(self, centers: [Position]) -> Bool {
+  if centers.is_empty() { return @count == 0 }
+  @count == @borders.size + 1
+    and centers.has(@origin)
+    and (any center in centers { center == @origin + @end })
+    and every center in centers { 0 <= center - @origin <= @end }
 }
 
 fn find_borders(offsets: [Distance], limit: Distance) -> List<Border> {
@@ -133,19 +143,24 @@ pub fn Bands.index_of(self, center: Position) -> Size {
 
 // Adds up how far each band runs, from its least center to its greatest.
 pub fn Bands.total_spread(self) -> i128 {
+  claim result == range_list(0, @count).sum(band => @spread_of(band))
+
   var total: i128 = 0
-  for band in 0..@borders.size + 1 {
+  for band in 0..@count {
+    invariant total == range_list(0, band).sum(earlier => @spread_of(earlier))
     invariant -band * (1 << 76) <= total <= band * (1 << 76)
 
-    total += @end_of(band) - @start_of(band)
+    total += @spread_of(band)
   }
 
   total
 }
 
-fn Bands.start_of(self, band: Int) -> i128 { @borders.get(band - 1)?.after else 0 }
+pub fn Bands.spread_of(self, band: Size) -> i128 { @end_of(band) - @start_of(band) }
 
-fn Bands.end_of(self, band: Int) -> i128 { @borders.get(band)?.before else @end }
+fn Bands.start_of(self, band: Size) -> i128 { @borders.get(band - 1)?.after else 0 }
+
+fn Bands.end_of(self, band: Size) -> i128 { @borders.get(band)?.before else @end }
 
 // True if `from..to` reaches past a center of some other band. Ending on one isn't enough.
 pub fn Bands.is_overrun(self, band: Size, from: i128, to: i128) -> Bool {

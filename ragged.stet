@@ -6,8 +6,9 @@
 
 pub module
 
-part tilt, search, order, laws, level_laws, floats
-part proofs/order, proofs/ragged, proofs/grid, proofs/laws, proofs/floats, proofs/values
+part tilt, search, order, laws, level_laws, search_laws, floats
+part proofs/order, proofs/ragged, proofs/grid, proofs/laws
+part proofs/search, proofs/floats, proofs/values
 
 import ./bands { Bands, Position }
 import ./gaps { Distance }

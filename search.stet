@@ -14,15 +14,15 @@ pub fn find_tilt<T>(items: [Item<T>], tolerance: Tolerance, limit: TiltLimit) ->
   claim never panics
   claim terminates
   claim -limit <= result <= limit
-  claim every tilt in -limit..=limit {
-    rank(items, tolerance, result) <= rank(items, tolerance, tilt)
-  }
+
+  // The rules in search_laws.stet follow from this.
+  claim every tilt in -limit..=limit { is_no_worse(items, tolerance, result, tilt) }
 
   var best: Tilt = limit, best_rank = rank(items, tolerance, limit)
   for tilt in -limit..limit {
     invariant -limit <= best <= limit and best_rank == rank(items, tolerance, best)
-    invariant best_rank <= rank(items, tolerance, limit)
-    invariant every earlier in -limit..tilt { best_rank <= rank(items, tolerance, earlier) }
+    invariant is_no_worse(items, tolerance, best, limit)
+    invariant every earlier in -limit..tilt { is_no_worse(items, tolerance, best, earlier) }
 
     tilt_rank = rank(items, tolerance, tilt)
     if tilt_rank < best_rank { (best, best_rank) = (tilt, tilt_rank) }
@@ -38,4 +38,10 @@ fn rank<T>(items: [Item<T>], tolerance: Tolerance, tilt: Tilt) -> (Size, i128, I
 
   row_bands = settle(centers_y(items, tilt), tolerance)
   (row_bands.count, row_bands.total_spread(), tilt.abs(), tilt < 0)
+}
+
+spec fn is_no_worse<T>(items: [Item<T>], tolerance: Tolerance, tilt: Tilt, other: Tilt) -> Bool {
+  rank(items, tolerance, tilt) returns _
+    and rank(items, tolerance, other) returns _
+    and rank(items, tolerance, tilt) <= rank(items, tolerance, other)
 }

@@ -70,7 +70,7 @@ pub proof fn ignores_order(centers: [Position], shuffled: [Position], limit: Dis
 }
 
 pub spec fn Bands.is_shifted_to(self, moved: Bands, shift: Int) -> Bool {
-  identical(moved.borders, @borders) and moved.origin == @origin + shift
+  identical(moved.borders, @borders) and moved.end == @end and moved.origin == @origin + shift
 }
 
 pub proof fn follows_shift(centers: [Position], moved: [Position], shift: i128, limit: Distance) {
@@ -204,5 +204,25 @@ proof fn stays_in_group(
 
   if inside < last {
     stays_in_group(offsets, low, high, margin, first, inside, last - 1)
+  }
+}
+
+pub spec fn Bands.least_in(self, band: Size) -> Int { @origin + @start_of(band) }
+
+pub spec fn Bands.greatest_in(self, band: Size) -> Int { @origin + @end_of(band) }
+
+pub proof fn ends_are_exact(bands: Bands, centers: [Position], band: Size) {
+  require bands.has_borders_between(centers), bands.has_ends_of(centers), band < bands.count
+
+  claim any center in centers {
+    center == bands.least_in(band) and bands.index_of(center) == band
+  }
+
+  claim any center in centers {
+    center == bands.greatest_in(band) and bands.index_of(center) == band
+  }
+
+  claim every center in centers {
+    if bands.index_of(center) == band { bands.least_in(band) <= center <= bands.greatest_in(band) }
   }
 }

@@ -60,6 +60,7 @@ proof fn settling_follows_shift(
   spec moved_axis = settle(moved, tolerance)
 
   claim moved_axis.count == axis.count
+  claim moved_axis.total_spread() == axis.total_spread()
   claim every at, center in centers {
     every extent: Extent { agree(axis, center, moved_axis, moved[at], extent) }
   }

@@ -40,6 +40,15 @@ proof fn use_laws<T: Ordered + Copy>(entry: GridEntry<T>) {
   // Shifts, of rows too.
   grid_ignores_shift([item], [item], 0, 0, 0, 0)
 
+  // The best tilt.
+  found_tilt_is_best([item], 0, 0, 0)
+
+  // The tilt after a shuffle.
+  found_tilt_ignores_order([item], [item], 0, 0)
+
+  // The tilt after a shift.
+  found_tilt_ignores_shift([item], [item], 0, 0, 0, 0)
+
   // Whole lines.
   rows_keep_lines_whole([item], 0, item.center_y(0), item.center_y(0), 0, item, item, 0)
 

@@ -86,7 +86,9 @@ pub proof fn ignores_order_at_a_tilt(items: [Item<Word>], shuffled: [Item<Word>]
 
   claim identical(ragged.rows(shuffled, 5, tilt), ragged.rows(items, 5, tilt))
   claim identical(ragged.grid(shuffled, 5, 9, tilt), ragged.grid(items, 5, 9, tilt))
+  claim ragged.find_tilt(shuffled, 5, 100) == ragged.find_tilt(items, 5, 100)
 
+  ragged.found_tilt_ignores_order(items, shuffled, 5, 100)
   ragged.tilted_rows_ignore_order(items, shuffled, 5, tilt)
   ragged.tilted_grid_ignores_order(items, shuffled, 5, 9, tilt)
 }
@@ -107,12 +109,27 @@ pub proof fn ignores_shift_at_a_tilt(
 
   claim ragged.rows(moved, 5, tilt).size == ragged.rows(items, 5, tilt).size
   claim ragged.grid(moved, 5, 9, tilt).column_count == ragged.grid(items, 5, 9, tilt).column_count
+  claim ragged.find_tilt(moved, 5, 100) == ragged.find_tilt(items, 5, 100)
 
+  ragged.found_tilt_ignores_shift(items, moved, dx, dy, 5, 100)
   ragged.tilted_rows_ignore_shift(items, moved, dx, dy, 5, tilt)
   ragged.tilted_grid_ignores_shift(items, moved, dx, dy, 5, 9, tilt)
 }
 
-fn main() { Console.print("{read_all([], 0).size} {ragged.grid<Word>([], 0, 0).cell(0, 0).size}") }
+pub proof fn finds_fewest_rows(items: [Item<Word>], tilt: Tilt) {
+  spec found = ragged.find_tilt(items, 5, 200)
+
+  claim ragged.rows(items, 5, found).size <= ragged.rows(items, 5, tilt).size
+
+  ragged.found_tilt_is_best(items, 5, 200, tilt)
+}
+
+pub fn tilt_of(items: [Item<(Word, F64)>]) -> Tilt { ragged.find_tilt(items, 5, 100) }
+
+fn main() {
+  Console.print("{read_all([], 0).size} {ragged.grid<Word>([], 0, 0).cell(0, 0).size}")
+  Console.print("{tilt_of([])}")
+}
 END
 
 for law in $(sed -n 's/^pub proof fn \([a-z_]*\).*/\1/p' "$package"/*laws.stet); do
