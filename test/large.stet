@@ -8,7 +8,14 @@ const side = 1000
 const count = side * side
 
 // Lays out items that have these centers, in a random order, and checks the grid's size.
-fn lay_out(name: Str, center_of: fn(Int) -> (Int, Int), tolerance: Size, rows: Int, columns: Int) {
+fn lay_out(
+  name: Str,
+  center_of: fn(Int) -> (Int, Int),
+  tolerance: Size,
+  rows: Int,
+  columns: Int,
+  tilt: ragged.Tilt = 0,
+) {
   var items = List.filled_by(count, number => {
     (x, y) = center_of(number)
     Item { value: number, x: Extent.between(x - 4, x + 4), y: Extent.between(y - 4, y + 4) }
@@ -18,7 +25,7 @@ fn lay_out(name: Str, center_of: fn(Int) -> (Int, Int), tolerance: Size, rows: I
   rng.shuffle(edit items)
 
   start = Clock.monotonic()
-  grid = ragged.grid(items, tolerance, tolerance)
+  grid = ragged.grid(items, tolerance, tolerance, tilt)
   Console.print("{name}: {(Clock.monotonic() - start).ms()} ms")
 
   if (grid.rows.size, grid.column_count) != (rows, columns) {
@@ -39,6 +46,14 @@ fn lay_out(name: Str, center_of: fn(Int) -> (Int, Int), tolerance: Size, rows: I
 
 fn main() {
   lay_out("a ragged table", n => (n % side * 50 + n % 7, n / side * 20 + n % 5), 6, side, side)
+  lay_out(
+    "a tilted table",
+    n => (n % side * 50 - n / side * 4, n / side * 20 + n % side * 10),
+    0,
+    side,
+    side,
+    tilt: 200,
+  )
   lay_out("one spot", _ => (0, 0), 0, 1, 1)
   lay_out("a diagonal", n => (n, n), 0, count, count)
   lay_out("even gaps", n => (n, n), side - 1, side, side)
