@@ -2,7 +2,7 @@
 Puts items whose positions are only roughly equal, such as the words on a scanned form, in reading
 order. Sorting by height scrambles each line, and a comparison with a tolerance contradicts itself.
 This package first settles the items into rows, splitting any that's too tall at its widest gap, and
-then orders each row across. It can find columns too.
+then orders each row across. It can find columns too, and read a page that was scanned at a tilt.
 
 Add it to a project with `stet add PATH_TO_THIS_FOLDER local/ragged`.
 
@@ -35,11 +35,61 @@ fn main() {
 demo/main.stet is a longer program, which draws a table and lists the flagged items. Build it with
 `stet build demo/main.stet -o tmp/demo`.
 
+## A tilted page
+A *tilt* is how far a line falls for each 1,000 units to the right. It's a whole number from -200 to 200,
+and a negative one rises. One degree is a tilt of about 17, since a tilt is 1,000 times the angle's tangent.
+So 100 is about 5.7 degrees, and 200 about 11.3.
+
+```stet
+import local/ragged { Extent, Item }
+
+fn word(text: Str, left: Int, right: Int, top: Int, bottom: Int) -> Item<Text> {
+  Item { value: text, x: Extent.between(left, right), y: Extent.between(top, bottom) }
+}
+
+fn main() {
+  words = [
+    word("Name:", 60, 140, 90, 110),
+    word("Born:", 58, 138, 130, 150),
+    word("Ada", 860, 940, 130, 150),
+    word("1815", 858, 938, 170, 190),
+  ]
+
+  // Prints "tilt 50".
+  tilt = ragged.find_tilt(words, tolerance: 10, limit: 100)
+  Console.print("tilt {tilt}")
+
+  // Prints "Name: Ada", and then "Born: 1815". With no tilt, "Born: Ada" would be a row.
+  for row in ragged.rows(words, tolerance: 10, tilt: tilt) {
+    Console.print(row.map(entry => entry.item.value).join(" "))
+  }
+
+  // Prints "1815 at 858, 170", which is where it is on the scan.
+  grid = ragged.grid(words, row_tolerance: 10, column_tolerance: 10, tilt: tilt)
+  for entry in grid.cell(1, 1) {
+    Console.print("{entry.item.value} at {entry.item.x.start}, {entry.item.y.start}")
+  }
+}
+```
+
+At a tilt, each item counts as straightened. It keeps its width and height, and its center (x, y) counts as
+being at (x + tilt × y / 1000, y − tilt × x / 1000), with no rounding. Every rule on this page then applies
+to the straightened items, but they come back with the extents that you gave.
+
+`find_tilt` tries every tilt from minus the limit to the limit, and takes the one that gives the fewest
+rows. A tie goes to the one whose rows' spreads, from highest center to lowest, add up to the least, then to
+the one nearest 0, and then to the positive one.
+
+**The tilt that's found is a guess.** It can be wrong where few lines have more than one item, as in a plain
+list, since a false tilt that joins a short line to a long one gives fewer rows. Keep the limit as low as
+your scans allow, and if you know the tilt, pass that instead.
+
 ## Calls
 | Call | What it gives |
 |-|-|
-| `rows(items, tolerance)` | The rows from top to bottom, each a list of entries from left to right. An entry has its `item`, and `straddles_rows`. |
-| `grid(items, row_tolerance, column_tolerance)` | A `Grid`, with the same `rows` and a `column_count`. Its entries also have a `column`, `straddles_columns` and `shares_cell`. |
+| `rows(items, tolerance, tilt = 0)` | The rows from top to bottom, each a list of entries from left to right. An entry has its `item`, and `straddles_rows`. |
+| `grid(items, row_tolerance, column_tolerance, tilt = 0)` | A `Grid`, with the same `rows` and a `column_count`. Its entries also have a `column`, `straddles_columns` and `shares_cell`. |
+| `find_tilt(items, tolerance, limit)` | A guess at the page's tilt, for that row tolerance. The limit is from 0 to 200. |
 | `grid.cell(row, column)` | The entries in one cell, counting from 0. It's empty if there are none. |
 | `Extent.between(a, b)` | The extent between two edges, in either order. |
 
@@ -49,12 +99,14 @@ stamp or a wide heading does. It still belongs to just one, the one that its own
 
 ## Preparing your data
 - **The tolerance** is how far apart the centers in one row may be, and can't be negative. Half the
-  height of a line is a good start. Straighten a tilted page first.
-- **Positions** can be any Int. Scale floats and round them, say to hundredths of a point.
+  height of a line is a good start.
+- **Positions** can be any Int. Scale floats and round them, say to hundredths of a point. On a tilted
+  page, use the same unit for x and y.
 - **x grows to the right, and y downward.** Negate y for a PDF's coordinates, or x to read from right
-  to left.
+  to left. Either one reverses the sign of a tilt.
 - **Columns go by centers.** For text that's aligned on the left, give both ends of x as the left edge.
-  Such an item has no width, so it's never flagged as straddling columns.
+  Such an item has no width, so it's never flagged as straddling columns. On a tilted page, center its y
+  on that edge too, or a long word will seem to be off its line.
 - **Values** have to be `Ordered`, as text, numbers and tuples are, since they decide between items
   that have the same extents. For a record, say `Word is Ordered`, or use its index as the value,
   which leaves those items in your list's order.
@@ -62,14 +114,17 @@ stamp or a wide heading does. It still belongs to just one, the one that its own
   with the very same extents, values that hold a NaN go last, in the input's order. Values that are
   equal but can be told apart, such as 0.0 and -0.0, keep the input's order too.
 
-A call takes O(n log n) time and O(n) memory. A grid of a million items took 0.4 to 2.3 seconds,
+`rows` and `grid` take O(n log n) time and O(n) memory. A grid of a million items took 0.4 to 2.3 seconds,
 depending on their shape. Each value is also copied a few times. One that has the same extents as
 another is read in full, once, to look for a NaN.
 
+`find_tilt` takes O(n log n) time for each tilt that it tries, and never reads a value. At a limit of 100,
+5,000 words took 50 ms.
+
 ## What's proved
-The proofs are checked for items whose values are `Int`, `Text` or `F64`, at any positions and any
-tolerance.
-- Every item comes back in exactly one row, and a grid has the same rows as `rows` gives.
+The proofs are checked for items whose values are `Int`, `Text` or `F64`, at any positions, any
+tolerance and any tilt. Centers here are the straightened ones.
+- Every item comes back unchanged in exactly one row, and a grid has the same rows as `rows` gives.
 - No row or column is empty, and none has centers that spread wider than its tolerance.
 - Each row's centers are all above the next row's, and each column's are all left of the next
   column's. So items with equal centers share a row or a column.
@@ -87,21 +142,27 @@ tolerance.
   The columns and flags stay the same.
 - `straddles_rows`, `straddles_columns` and `shares_cell` are set exactly when they're true.
 - `cell` returns exactly the entries in that cell, and `Extent.between` has the two edges it was given.
-- `rows` and `grid` always finish, and neither they nor `cell` can panic, given enough memory.
+- The tilt that's found is within the limit, and no tilt within the limit gives fewer rows. Ties go by the
+  sum of the rows' spreads, then to the tilt nearest 0, and then to the positive one.
+- Neither a shuffle nor a shift changes the tilt that's found, even with floats.
+- `rows`, `grid` and `find_tilt` always finish, and neither they nor `cell` can panic, given enough memory.
 
-Your own proofs can cite the `pub` laws in laws.stet, which are then proved again for your type of value.
-Those about shuffles are refused if it holds a float, and may be if it holds a list.
+Your own proofs can cite the `pub` laws in laws.stet, level_laws.stet and search_laws.stet, which are then
+proved again for your type of value. Those about a shuffle's rows or grid are refused if it holds a float,
+and may be if it holds a list.
 
 ## What's only tested
 - That those two rules for splitting give the same answer as splitting at the widest gap, again and
-  again. A slow model does it that way, and is compared with the package on generated pages.
+  again. A slow model does it that way, and is compared with the package on generated pages and tilts.
+- That the tilt that's found is the page's real one. It is on five made-up pages of 5,000 words.
 - That NaNs, and 0.0 and -0.0, keep the input's order at one spot.
 - Values of other types. There are examples with a NaN inside a tuple, and inside a record's list.
-- That the instructions and the example at the top of this page work in a new project, and that its
+- That the instructions and the examples on this page work in a new project, and that its
   proofs can use each `pub` law for a record of its own.
 
-The running time isn't proved. Scripts try a million items, and large values at a crowded spot.
+The running time isn't proved. Scripts try a million items, large values at a crowded spot, and that a
+search of 5,000 words takes under a second.
 
 ## What's checked at run time
-A negative tolerance, or an `Extent` that's built or changed to end before it starts, panics where the
-caller makes it. Tests show that each of these is refused.
+A negative tolerance, a tilt or a limit that's out of range, or an `Extent` that's built or changed to end
+before it starts, panics where the caller makes it. Tests show that each of these is refused.

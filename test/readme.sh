@@ -1,5 +1,5 @@
 #!/bin/sh
-# Follows README.md in a new project: adds the package by the name it gives, and runs its example.
+# Follows README.md in a new project: adds the package by the name it gives, and runs its examples.
 set -eu
 
 package=$PWD
@@ -12,6 +12,12 @@ cd "$project/reader"
 stet add "$package" "$name" > ../added.txt 2>&1 || { cat ../added.txt; exit 1; }
 if grep "a name for Stet's own code" ../added.txt; then exit 1; fi
 
-sed -n '/^```stet$/,/^```$/p' "$package/README.md" | grep -v '^```' > src/main.stet
-stet run src/main.stet > ../printed.txt
-printf 'Name: Ada\nBorn: 1815\n1815\n' | diff - ../printed.txt
+expect_example_to_print() {
+  awk -v wanted="$1" '/^```/ { inside = /stet/ && ++seen == wanted; next } inside' \
+    "$package/README.md" > src/main.stet
+  stet run src/main.stet > ../printed.txt
+  printf "$2" | diff - ../printed.txt
+}
+
+expect_example_to_print 1 'Name: Ada\nBorn: 1815\n1815\n'
+expect_example_to_print 2 'tilt 50\nName: Ada\nBorn: 1815\n1815 at 858, 170\n'
