@@ -210,6 +210,12 @@ internal proof fn grid_keeps_columns_whole<T: Ordered + Copy>(
   if centers.has(a_center) and centers.has(b_center) {
     settling_keeps_group(centers, column_tolerance, left, right, margin, a_center, b_center)
   }
+
+  // Without these two steps, the proof only just passes.
+  entry_has_column(found, items, settle(centers, column_tolerance), a, tilt)
+
+  // The same for the other entry.
+  entry_has_column(found, items, settle(centers, column_tolerance), b, tilt)
 }
 
 // Unlike `has`, this can find a value that holds a NaN.

@@ -88,8 +88,7 @@ fn sits_before<T>(a: Item<T>, b: Item<T>, tilt: Tilt) -> Bool {
   a.y.start < b.y.start
 }
 
-// Left as a call, this slows the sort of many texts at one spot by about a tenth.
-inline fn goes_before<T: Ordered>(a: Marked<T>, b: Marked<T>, tilt: Tilt) -> Bool {
+fn goes_before<T: Ordered>(a: Marked<T>, b: Marked<T>, tilt: Tilt) -> Bool {
   if not are_at_one_spot(a.item, b.item) { return sits_before(a.item, b.item, tilt) }
   not a.goes_last and (b.goes_last or a.item.value < b.item.value)
 }

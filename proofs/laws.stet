@@ -349,3 +349,18 @@ proof fn band_makes_row<T: Ordered + Copy>(
   number = axis.index_of(a.center_y(tilt))
   row_follows_band(found[number], items, axis, number, tilt)
 }
+
+proof fn entry_has_column<T: Copy>(
+  gridded: [List<GridEntry<T>>],
+  items: [Item<T>],
+  axis: Bands,
+  entry: GridEntry<T>,
+  tilt: Tilt,
+) {
+  require every row in gridded { has_columns(row, items, axis, tilt) }
+
+  claim if gridded.any(row => includes(row, entry)) {
+    entry.column == axis.index_of(entry.item.center_x(tilt))
+      and centers_x(items, tilt).has(entry.item.center_x(tilt))
+  }
+}
