@@ -147,7 +147,6 @@ pub fn Bands.total_spread(self) -> i128 {
 
   var total: i128 = 0
   for band in 0..@count {
-    invariant total == range_list(0, band).sum(earlier => @spread_of(earlier))
     invariant -band * (1 << 76) <= total <= band * (1 << 76)
 
     total += @spread_of(band)
@@ -181,6 +180,5 @@ pub proof fn split_at_cuts(centers: [Position], limit: Distance, gap: Size) {
 
   claim cuts[gap] == (bands.index_of(sorted[gap]) != bands.index_of(sorted[gap + 1]))
 
-  prove bands.origin == sorted[0] and identical(bands.borders, find_borders(offsets, limit))
   cut_divides_bands(bands, offsets, cuts, gap, sorted[gap], sorted[gap + 1])
 }

@@ -102,7 +102,6 @@ pub fn rows<T: Ordered + Copy>(
   row_bands = settle(centers_y(items, tilt), tolerance)
   var members = List.filled(row_bands.count, List<Item<T>>())
   for at, item in items {
-    invariant members.size == row_bands.count
     invariant every number, row in members {
       identical(row, in_band(items[..at], row_bands, number, tilt))
     }
@@ -186,11 +185,6 @@ fn add_columns<T: Copy>(row: [RowEntry<T>], column_bands: Bands, tilt: Tilt) -> 
   claim if reads_left_to_right(row, tilt) { columns_ascend(result) and flags_shared_cells(result) }
 
   columns = row.map(entry => column_bands.index_of(entry.item.center_x(tilt)))
-  prove if reads_left_to_right(row, tilt) {
-    every right in 0..row.size {
-      every left in 0..right { columns[left] <= columns[right] }
-    }
-  }
 
   List.filled_by(row.size, at => GridEntry {
     item: row[at].item,

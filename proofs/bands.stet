@@ -138,17 +138,9 @@ pub proof fn keeps_group(
   offsets = sorted.map(center => Distance(center - origin))
   prove bands.origin == origin and identical(bands.borders, find_borders(offsets, limit))
   prove every border in bands.borders { is_deserved(border, offsets, limit) }
-  keeps_order(bands, a, b)
   if bands.index_of(a) < bands.index_of(b) {
     border = bands.borders[bands.index_of(a)]
-    prove a <= origin + border.before and origin + border.after <= b
-    prove every offset in offsets {
-      low - origin <= offset <= high - origin
-        or offset < low - origin - margin
-        or offset > high - origin + margin
-    }
 
-    prove is_deserved(border, offsets, limit)
     prove every gap in 0..offsets.size - 1 {
       if border.before == offsets[gap] and border.after == offsets[gap + 1] {
         not gaps.deserves_cut(offsets, limit, gap)

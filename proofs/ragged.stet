@@ -126,15 +126,7 @@ proof fn order_goes_right<T: Ordered + Copy>(row: [RowEntry<T>], tilt: Tilt) {
     every left in 0..right {
       straight_x(row[left].item, tilt) <= straight_x(row[right].item, tilt)
     }
-  } by {
-    pair_goes_right(row[left].item, row[right].item, tilt)
   }
-}
-
-proof fn pair_goes_right<T: Ordered + Copy>(a: Item<T>, b: Item<T>, tilt: Tilt) {
-  require not reads_before(b, a, tilt)
-
-  claim straight_x(a, tilt) <= straight_x(b, tilt)
 }
 
 proof fn row_follows_band<T: Ordered + Copy>(
@@ -239,6 +231,7 @@ proof fn pair_breaks_tie<T: Ordered + Copy>(a: Item<T>, b: Item<T>, tilt: Tilt) 
 
   claim breaks_tie(a, b, tilt)
 
+  // The code compares the heights that were given, and the rule is about the straightened ones.
   if straight_x(a, tilt) == straight_x(b, tilt) {
     lower_stays_lower(
       b.x.twice_center() - a.x.twice_center(),

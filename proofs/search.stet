@@ -68,16 +68,4 @@ proof fn row_spreads_as_band<T: Ordered + Copy>(
 
   row_follows_band(row, items, axis, number, tilt)
   bands.ends_are_exact(axis, centers, number)
-  spread_runs_between(
-    row.map(entry => entry.item.center_y(tilt)),
-    axis.least_in(number),
-    axis.greatest_in(number),
-  )
-}
-
-proof fn spread_runs_between(centers: [Position], least: Int, greatest: Int) {
-  require any center in centers { center == least }, any center in centers { center == greatest }
-  require every center in centers { least <= center <= greatest }
-
-  claim spread(centers) == greatest - least
 }
