@@ -2,7 +2,7 @@
 
 part proofs/bands
 
-import ./gaps { Distance }
+import ./gaps { Distance, Limit }
 
 // A place on an axis, in steps so small that a straightened center is always a whole number.
 pub type Position = i128 where -(1 << 75) <= it < 1 << 75
@@ -23,7 +23,7 @@ spec fn are_in_order(borders: [Border]) -> Bool {
 }
 
 // The centers may be in any order, and may repeat.
-pub fn Bands.new(centers: [Position], limit: Distance) -> Bands {
+pub fn Bands.new(centers: [Position], limit: Limit) -> Bands {
   claim never panics
   claim terminates
 
@@ -35,7 +35,7 @@ pub fn Bands.new(centers: [Position], limit: Distance) -> Bands {
 
   claim every a in centers {
     every b in centers {
-      if result.index_of(a) == result.index_of(b) { a - b <= limit }
+      if result.index_of(a) == result.index_of(b) { a - b <= limit.spread }
     }
   }
 
@@ -76,14 +76,14 @@ pub spec fn Bands.has_ends_of(self, centers: [Position]) -> Bool {
     and every center in centers { 0 <= center - @origin <= @end }
 }
 
-fn find_borders(offsets: [Distance], limit: Distance) -> List<Border> {
+fn find_borders(offsets: [Distance], limit: Limit) -> List<Border> {
   require offsets.is_sorted()
 
   claim are_in_order(result)
   claim every border in result { is_deserved(border, offsets, limit) }
   claim every a in offsets {
     every b in offsets {
-      if b - a > limit {
+      if b - a > limit.spread {
         any border in result { a < border.after <= b }
       }
     }
@@ -125,7 +125,7 @@ spec fn spans(border: Border, offsets: [Distance], gap: Int) -> Bool {
   0 <= gap < offsets.size - 1 and border.before == offsets[gap] and border.after == offsets[gap + 1]
 }
 
-spec fn is_deserved(border: Border, offsets: [Distance], limit: Int) -> Bool {
+spec fn is_deserved(border: Border, offsets: [Distance], limit: Limit) -> Bool {
   any gap in 0..offsets.size - 1 {
     border.before == offsets[gap]
       and border.after == offsets[gap + 1]
@@ -170,7 +170,7 @@ pub fn Bands.is_overrun(self, band: Size, from: i128, to: i128) -> Bool {
 }
 
 // Neighboring centers are in different bands exactly where `choose_cuts` cuts between them.
-pub proof fn split_at_cuts(centers: [Position], limit: Distance, gap: Size) {
+pub proof fn split_at_cuts(centers: [Position], limit: Limit, gap: Size) {
   require gap + 1 < centers.size
 
   spec bands = Bands.new(centers, limit)

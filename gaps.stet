@@ -1,14 +1,30 @@
-// Decides where to cut a sorted list of offsets, so that no piece spreads wider than a limit.
+// Decides where to cut a sorted list of offsets, so that no piece is too wide or too full.
 //
-// The rule is to cut the list at its widest gap, and then each piece that's still too wide. Done in
+// The rule is to cut the list at its widest gap, and then each piece that still overflows. Done in
 // that order it can take quadratic time, as it does when each gap is wider than the last. The same
-// cuts come from one pass, which cuts the widest gap in each of the shortest stretches that are too
-// wide.
+// cuts come from one pass, which cuts the widest gap in each of the shortest stretches that
+// overflow.
 
 part proofs/gaps
 
 // The distance between two centers, in steps. Any Int can be a coordinate, so it needs 76 bits.
 pub type Distance = i128 where 0 <= it <= 1 << 76
+
+// How many items fit in one row.
+pub type Capacity = Int where it >= 1
+
+// No list is this long.
+pub const unlimited: Capacity = Int.max_value()
+
+// How wide a piece may spread, and how many offsets it may hold.
+pub data Limit { spread: Distance, capacity: Capacity = unlimited }
+
+// True if the stretch from offset `first` to offset `last` has to be cut. Equal offsets are never
+// parted, so one that's too full is only cut if it has some spread.
+fn overflows(offsets: [Distance], limit: Limit, first: Int, last: Int) -> Bool {
+  spread = offsets[last] - offsets[first]
+  spread > limit.spread or (last - first >= limit.capacity and spread > 0)
+}
 
 // Gap number n lies between offsets n and n + 1.
 fn width(offsets: [Distance], gap: Int) -> i128 { offsets[gap + 1] - offsets[gap] }
@@ -20,11 +36,11 @@ pub spec fn is_widest(offsets: [Distance], gap: Int, first: Int, last: Int) -> B
   }
 }
 
-// True if the gap is the widest in some stretch that spreads wider than the limit.
-pub spec fn deserves_cut(offsets: [Distance], limit: Int, gap: Int) -> Bool {
+// True if the gap is the widest in some stretch that overflows.
+pub spec fn deserves_cut(offsets: [Distance], limit: Limit, gap: Int) -> Bool {
   any first in 0..offsets.size {
     any last in 0..offsets.size {
-      is_widest(offsets, gap, first, last) and offsets[last] - offsets[first] > limit
+      is_widest(offsets, gap, first, last) and overflows(offsets, limit, first, last)
     }
   }
 }
@@ -41,20 +57,20 @@ spec fn is_narrower(offsets: [Distance], gap: Int, other: Int) -> Bool {
   offsets[gap + 1] - offsets[gap] < offsets[other + 1] - offsets[other]
 }
 
-// True if the gap wins in some stretch that spreads wider than the limit.
-spec fn needs_cut(offsets: [Distance], cuts: [Bool], limit: Int, gap: Int) -> Bool {
+// True if the gap wins in some stretch that overflows.
+spec fn needs_cut(offsets: [Distance], cuts: [Bool], limit: Limit, gap: Int) -> Bool {
   any first in 0..offsets.size {
     any last in 0..offsets.size {
-      wins(offsets, cuts, gap, first, last) and offsets[last] - offsets[first] > limit
+      wins(offsets, cuts, gap, first, last) and overflows(offsets, limit, first, last)
     }
   }
 }
 
-// True if each stretch that's too wide, up to offset `end`, is cut at one of its widest gaps.
-spec fn cuts_all_wide(offsets: [Distance], cuts: [Bool], limit: Int, end: Int) -> Bool {
+// True if each stretch that overflows, up to offset `end`, is cut at one of its widest gaps.
+spec fn are_enough(offsets: [Distance], cuts: [Bool], limit: Limit, end: Int) -> Bool {
   every last in 0..min(end + 1, offsets.size) {
     every first in 0..last {
-      if offsets[last] - offsets[first] > limit { cuts_widest(offsets, cuts, first, last) }
+      if overflows(offsets, limit, first, last) { cuts_widest(offsets, cuts, first, last) }
     }
   }
 }
@@ -63,21 +79,21 @@ spec fn cuts_widest(offsets: [Distance], cuts: [Bool], first: Int, last: Int) ->
   any gap in 0..cuts.size { cuts[gap] and is_widest(offsets, gap, first, last) }
 }
 
-spec fn are_needed(offsets: [Distance], cuts: [Bool], limit: Int) -> Bool {
+spec fn are_needed(offsets: [Distance], cuts: [Bool], limit: Limit) -> Bool {
   every gap, is_cut in cuts {
     if is_cut { needs_cut(offsets, cuts, limit, gap) }
   }
 }
 
 // Returns whether to cut each gap.
-pub fn choose_cuts(offsets: [Distance], limit: Distance) -> List<Bool> {
+pub fn choose_cuts(offsets: [Distance], limit: Limit) -> List<Bool> {
   require offsets.is_sorted()
 
   claim result.size == max(offsets.size - 1, 0)
 
   // Together these leave no choice, even among gaps that tie.
   claim are_needed(offsets, result, limit)
-  claim cuts_all_wide(offsets, result, limit, result.size)
+  claim are_enough(offsets, result, limit, result.size)
 
   // The next two follow from those, in the simpler forms that callers' proofs use.
   claim every gap, is_cut in result {
@@ -86,7 +102,7 @@ pub fn choose_cuts(offsets: [Distance], limit: Distance) -> List<Bool> {
 
   claim every last in 0..offsets.size {
     every first in 0..last {
-      if offsets[last] - offsets[first] > limit {
+      if overflows(offsets, limit, first, last) {
         any gap in first..last { result[gap] }
       }
     }
@@ -99,14 +115,14 @@ pub fn choose_cuts(offsets: [Distance], limit: Distance) -> List<Bool> {
   spec var start = 0  // Where that stretch starts.
 
   for gap in 0..is_cut.size {
-    invariant 0 <= start <= gap and (start == 0 or offsets[gap] - offsets[start] > limit)
+    invariant 0 <= start <= gap and (start == 0 or overflows(offsets, limit, start, gap))
     invariant are_leaders(offsets, is_cut, candidates.items(), start, gap)
     invariant follow_cuts(candidates.items(), is_cut, gap)
     invariant after_last(candidates.items(), start) == gap
 
     // The cuts so far are all needed, and are enough for the stretches that have ended.
     invariant are_needed(offsets, is_cut, limit)
-    invariant cuts_all_wide(offsets, is_cut, limit, gap)
+    invariant are_enough(offsets, is_cut, limit, gap)
 
     // A tie goes to a gap that's already cut, or else to the later one, which keeps pieces full.
     while candidates.last() is some(rival) {
@@ -121,9 +137,8 @@ pub fn choose_cuts(offsets: [Distance], limit: Distance) -> List<Bool> {
     proof joins_leaders(offsets, is_cut, candidates.items(), start, gap)
     candidates.push_back(gap)
 
-    // Drop the gaps that come before the shortest stretch that ends here and is too wide.
-    end = offsets[gap + 1]
-    while end - offsets[candidates[0] + 1] > limit {
+    // Drop the gaps that come before the shortest stretch that ends here and overflows.
+    while overflows(offsets, limit, candidates[0] + 1, gap + 1) {
       decreases candidates.size
       invariant are_leaders(offsets, is_cut, candidates.items(), start, gap + 1)
       invariant candidates.size > 0 and after_last(candidates.items(), start) == gap + 1
@@ -133,7 +148,7 @@ pub fn choose_cuts(offsets: [Distance], limit: Distance) -> List<Bool> {
     }
 
     spec before = is_cut
-    if end - offsets[0] > limit {
+    if overflows(offsets, limit, 0, gap + 1) {
       is_cut[candidates[0]] = true
       proof cut_keeps_leaders(offsets, before, is_cut, candidates.items(), start, gap + 1)
       proof cut_is_needed(offsets, before, is_cut, limit, candidates[0], start, gap + 1)
@@ -145,10 +160,10 @@ pub fn choose_cuts(offsets: [Distance], limit: Distance) -> List<Bool> {
 }
 
 // Only one choice of cuts meets the claims of `choose_cuts`, so they catch any other answer.
-pub proof fn cuts_are_unique(offsets: [Distance], limit: Distance, a: [Bool], b: [Bool]) {
+pub proof fn cuts_are_unique(offsets: [Distance], limit: Limit, a: [Bool], b: [Bool]) {
   require a.size == max(offsets.size - 1, 0), b.size == a.size
-  require are_needed(offsets, a, limit), cuts_all_wide(offsets, a, limit, a.size)
-  require are_needed(offsets, b, limit), cuts_all_wide(offsets, b, limit, b.size)
+  require are_needed(offsets, a, limit), are_enough(offsets, a, limit, a.size)
+  require are_needed(offsets, b, limit), are_enough(offsets, b, limit, b.size)
 
   claim a == b
 

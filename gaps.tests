@@ -1,5 +1,9 @@
-fn pieces(offsets: [Distance], limit: Distance) -> List<List<Distance>> {
-  is_cut = choose_cuts(offsets, limit)
+fn pieces(
+  offsets: [Distance],
+  spread: Distance,
+  capacity: Capacity = unlimited,
+) -> List<List<Distance>> {
+  is_cut = choose_cuts(offsets, Limit { spread, capacity })
   var found = List<List<Distance>>()
   for at, offset in offsets {
     if at == 0 or is_cut[at - 1] { found.push([]) }
@@ -9,19 +13,27 @@ fn pieces(offsets: [Distance], limit: Distance) -> List<List<Distance>> {
   found
 }
 
+fn fits(piece: [Distance], limit: Distance, capacity: Capacity) -> Bool {
+  piece[piece.size - 1] - piece[0] <= limit and piece.size <= capacity
+}
+
 // The spec's rule, as it's worded, with the choice among ties that NOTES.md gives.
-fn model(offsets: [Distance], limit: Distance) -> List<List<Distance>> {
+fn model(
+  offsets: [Distance],
+  limit: Distance,
+  capacity: Capacity = unlimited,
+) -> List<List<Distance>> {
   if offsets.is_empty() { return [] }
-  if offsets[offsets.size - 1] - offsets[0] <= limit { return [copy offsets] }
+  if fits(offsets, limit, capacity) or offsets.min() == offsets.max() { return [copy offsets] }
 
   var best = 1
   for at in 2..offsets.size {
     gap = offsets[at] - offsets[at - 1]
     widest = offsets[best] - offsets[best - 1]
-    if gap > widest or (gap == widest and offsets[at - 1] - offsets[0] <= limit) { best = at }
+    if gap > widest or (gap == widest and fits(offsets[..at], limit, capacity)) { best = at }
   }
 
-  model(offsets[..best], limit) + model(offsets[best..], limit)
+  model(offsets[..best], limit, capacity) + model(offsets[best..], limit, capacity)
 }
 
 fn offsets_with_gaps(gaps: [u8]) -> List<Distance> {
@@ -52,6 +64,14 @@ test "equal offsets stay together, even with a limit of 0" {
   expect pieces([0, 0, 1, 1, 1], 0) == [[0, 0], [1, 1, 1]]
 }
 
+test "a list that's too full is cut at its widest gap, and not where it fills up" {
+  expect pieces([0, 5, 6, 7], 100, capacity: 3) == [[0], [5, 6, 7]]
+}
+
+test "equal offsets stay together, even when they're too many" {
+  expect pieces([0, 1, 1, 1, 2], 100, capacity: 2) == [[0], [1, 1, 1], [2]]
+}
+
 test "every list of up to seven small gaps is cut as the model cuts it" {
   for count in 0..=7 {
     for code in 0..1 << (2 * count) {
@@ -68,4 +88,28 @@ test "longer lists are cut as the model cuts them" (gaps: List<u8>, limit: u8) {
   // Narrow gaps tie more often.
   crowded = offsets_with_gaps(gaps.map(gap => gap % 5))
   expect pieces(crowded, limit % 16) == model(crowded, limit % 16)
+}
+
+test "every list of up to six small gaps is cut as the model cuts it, at each capacity" {
+  capacity = each(1..=7)
+  for count in 0..=6 {
+    for code in 0..1 << (2 * count) {
+      offsets = offsets_with_gaps(List.filled_by(count, at => u8((code >> (2 * at)) % 4)))
+      for limit in [0, 1, 2, 3, 4, 6, 18] {
+        expect pieces(offsets, limit, capacity) == model(offsets, limit, capacity)
+      }
+    }
+  }
+}
+
+type SmallCapacity = Int where 1 <= it <= 12
+
+test "longer lists are cut as the model cuts them, with a capacity" (
+  gaps: List<u8>,
+  limit: u8,
+  capacity: SmallCapacity,
+) {
+  for offsets in [offsets_with_gaps(gaps), offsets_with_gaps(gaps.map(gap => gap % 3))] {
+    expect pieces(offsets, limit, capacity) == model(offsets, limit, capacity)
+  }
 }

@@ -11,7 +11,7 @@ part proofs/order, proofs/ragged, proofs/grid, proofs/laws
 part proofs/search, proofs/floats, proofs/values
 
 import ./bands { Bands, Position }
-import ./gaps { Distance }
+import ./gaps { Distance, Limit }
 
 // How far apart the centers in one row or column may be.
 pub type Tolerance = Int where it >= 0
@@ -219,7 +219,7 @@ fn settle(centers: [Position], tolerance: Tolerance) -> Bands {
   claim never panics
   claim terminates
 
-  Bands.new(centers, steps_per_unit * i128(tolerance))
+  Bands.new(centers, Limit { spread: steps_per_unit * i128(tolerance) })
 }
 
 // True if an extent, moved to this center in this band, reaches past a center in another band.

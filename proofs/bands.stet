@@ -61,7 +61,7 @@ pub proof fn overrun_is_exact(
   }
 }
 
-pub proof fn ignores_order(centers: [Position], shuffled: [Position], limit: Distance) {
+pub proof fn ignores_order(centers: [Position], shuffled: [Position], limit: Limit) {
   require is_permutation(shuffled, centers), centers.size <= Size.max_items()
 
   claim identical(Bands.new(shuffled, limit), Bands.new(centers, limit))
@@ -73,7 +73,7 @@ pub spec fn Bands.is_shifted_to(self, moved: Bands, shift: Int) -> Bool {
   identical(moved.borders, @borders) and moved.end == @end and moved.origin == @origin + shift
 }
 
-pub proof fn follows_shift(centers: [Position], moved: [Position], shift: i128, limit: Distance) {
+pub proof fn follows_shift(centers: [Position], moved: [Position], shift: i128, limit: Limit) {
   require moved.size == centers.size, every at, center in centers { moved[at] == center + shift }
   require centers.size <= Size.max_items()
 
@@ -120,14 +120,14 @@ pub spec fn stands_apart(centers: [Position], low: Int, high: Int, margin: Int) 
 // A group that fits the limit isn't split at a gap that's within the clear margin around it.
 pub proof fn keeps_group(
   centers: [Position],
-  limit: Distance,
+  limit: Limit,
   low: Position,
   high: Position,
   margin: Distance,
   a: Position,
   b: Position,
 ) {
-  require high - low <= limit, stands_apart(centers, low, high, margin)
+  require high - low <= limit.spread, stands_apart(centers, low, high, margin)
   require centers.has(a), centers.has(b), low <= a <= b <= high, b - a <= margin
 
   claim Bands.new(centers, limit).index_of(a) == Bands.new(centers, limit).index_of(b)
@@ -151,8 +151,15 @@ pub proof fn keeps_group(
   }
 }
 
-proof fn spares_group(offsets: [Distance], limit: Int, low: Int, high: Int, margin: Int, gap: Int) {
-  require high - low <= limit, 0 <= gap < offsets.size - 1
+proof fn spares_group(
+  offsets: [Distance],
+  limit: Limit,
+  low: Int,
+  high: Int,
+  margin: Int,
+  gap: Int,
+) {
+  require high - low <= limit.spread, 0 <= gap < offsets.size - 1
   require every offset in offsets {
     low <= offset <= high or offset < low - margin or offset > high + margin
   }
@@ -163,7 +170,9 @@ proof fn spares_group(offsets: [Distance], limit: Int, low: Int, high: Int, marg
 
   prove every first in 0..offsets.size {
     every last in 0..offsets.size {
-      if gaps.is_widest(offsets, gap, first, last) { offsets[last] - offsets[first] <= limit }
+      if gaps.is_widest(offsets, gap, first, last) {
+        offsets[last] - offsets[first] <= limit.spread
+      }
     }
   } by {
     stays_in_group(offsets, low, high, margin, first, gap, last)

@@ -88,13 +88,13 @@ proof fn cut_is_needed(
   offsets: [Distance],
   before: [Bool],
   cuts: [Bool],
-  limit: Int,
+  limit: Limit,
   cut: Int,
   start: Int,
   end: Int,
 ) {
   require are_needed(offsets, before, limit), leads(offsets, before, cut, start, end)
-  require offsets[end] - offsets[start] > limit, cuts == before.with_item_at(cut, true)
+  require overflows(offsets, limit, start, end), cuts == before.with_item_at(cut, true)
   require every other, is_cut in before {
     if is_cut { other <= cut }
   }
@@ -112,7 +112,7 @@ proof fn need_ignores_later_cuts(
   offsets: [Distance],
   before: [Bool],
   cuts: [Bool],
-  limit: Int,
+  limit: Limit,
   gap: Int,
 ) {
   require needs_cut(offsets, before, limit, gap), gap < cuts.size, cuts.size == before.size
@@ -126,32 +126,32 @@ proof fn cut_is_enough(
   offsets: [Distance],
   before: [Bool],
   cuts: [Bool],
-  limit: Distance,
+  limit: Limit,
   cut: Int,
   start: Int,
   gap: Int,
 ) {
   require offsets.is_sorted(), is_widest(offsets, cut, start, gap + 1), gap < before.size
-  require offsets[gap + 1] - offsets[cut + 1] <= limit < offsets[gap + 1] - offsets[start]
-  require cuts_all_wide(offsets, before, limit, gap), cuts == before.with_item_at(cut, true)
+  require overflows(offsets, limit, start, gap + 1), not overflows(offsets, limit, cut + 1, gap + 1)
+  require are_enough(offsets, before, limit, gap), cuts == before.with_item_at(cut, true)
 
-  claim cuts_all_wide(offsets, cuts, limit, gap + 1)
+  claim are_enough(offsets, cuts, limit, gap + 1)
 
-  prove cuts_all_wide(offsets, cuts, limit, gap)
+  prove are_enough(offsets, cuts, limit, gap)
   prove every first in 0..gap + 1 {
-    if offsets[gap + 1] - offsets[first] > limit { cuts_widest(offsets, cuts, first, gap + 1) }
+    if overflows(offsets, limit, first, gap + 1) { cuts_widest(offsets, cuts, first, gap + 1) }
   } by {
     prove first <= cut and cuts[cut]
-    prove if offsets[gap] - offsets[first] <= limit { is_widest(offsets, cut, first, gap + 1) }
-    prove if offsets[gap] - offsets[first] > limit { cuts_widest(offsets, cuts, first, gap) }
+    prove if not overflows(offsets, limit, first, gap) { is_widest(offsets, cut, first, gap + 1) }
+    prove if overflows(offsets, limit, first, gap) { cuts_widest(offsets, cuts, first, gap) }
     cases is_widest(offsets, cut, first, gap + 1)
   }
 }
 
-proof fn first_cuts_agree(offsets: [Distance], a: [Bool], b: [Bool], limit: Int, count: Int) {
+proof fn first_cuts_agree(offsets: [Distance], a: [Bool], b: [Bool], limit: Limit, count: Int) {
   require 0 <= count <= a.size, b.size == a.size
-  require are_needed(offsets, a, limit), cuts_all_wide(offsets, a, limit, a.size)
-  require are_needed(offsets, b, limit), cuts_all_wide(offsets, b, limit, b.size)
+  require are_needed(offsets, a, limit), are_enough(offsets, a, limit, a.size)
+  require are_needed(offsets, b, limit), are_enough(offsets, b, limit, b.size)
   decreases count
 
   claim every gap in 0..count { a[gap] == b[gap] }

@@ -12,7 +12,9 @@ proof fn settling_ignores_order<T: Copy>(
 
   claim identical(settle(shuffled.map(center), tolerance), settle(items.map(center), tolerance))
 
-  bands.ignores_order(items.map(center), shuffled.map(center), in_steps(tolerance))
+  bands.ignores_order(items.map(center), shuffled.map(center), Limit {
+    spread: in_steps(tolerance),
+  })
 }
 
 proof fn row_ignores_order<T: Ordered + Copy>(
@@ -66,7 +68,7 @@ proof fn settling_follows_shift(
   }
 
   if centers.size > 0 {
-    bands.follows_shift(centers, moved, shift, in_steps(tolerance))
+    bands.follows_shift(centers, moved, shift, Limit { spread: in_steps(tolerance) })
   }
 }
 
@@ -324,7 +326,7 @@ proof fn settling_keeps_group(
 
   claim share_band(settle(centers, tolerance), a, b)
 
-  bands.keeps_group(centers, in_steps(tolerance), low, high, margin, a, b)
+  bands.keeps_group(centers, Limit { spread: in_steps(tolerance) }, low, high, margin, a, b)
 }
 
 spec fn share_band(axis: Bands, a: Position, b: Position) -> Bool {
