@@ -11,10 +11,13 @@ part proofs/order, proofs/ragged, proofs/grid, proofs/laws
 part proofs/search, proofs/floats, proofs/values
 
 import ./bands { Bands, Position }
-import ./gaps { Distance, Limit }
+import ./gaps { Distance, Limit, unlimited }
 
 // How far apart the centers in one row or column may be.
 pub type Tolerance = Int where it >= 0
+
+// How many items fit in one row, which is 1 or more.
+pub type Capacity = gaps.Capacity
 
 // What an item covers along one axis.
 pub data Extent { start: Int, end: Int } where start <= end
@@ -50,10 +53,12 @@ pub fn Extent.between(one_edge: Int, other_edge: Int) -> Extent {
 
 // Gathers the items into rows, from top to bottom, and orders each row from left to right.
 // At a tilt they count as straightened, but come back with the extents that they were given.
+// A row with more items than the capacity is split, unless all its centers are level.
 pub fn rows<T: Ordered + Copy>(
   items: [Item<T>],
   tolerance: Tolerance,
   tilt: Tilt = 0,
+  capacity: Capacity = unlimited,
 ) -> List<List<RowEntry<T>>> {
   claim never panics
   claim terminates
@@ -94,12 +99,12 @@ pub fn rows<T: Ordered + Copy>(
   }
 
   // The rules in laws.stet follow from these.
-  spec axis = settle(centers_y(items, tilt), tolerance)
-  claim settle(centers_y(items, tilt), tolerance) returns _
+  spec axis = settle(centers_y(items, tilt), tolerance, capacity)
+  claim settle(centers_y(items, tilt), tolerance, capacity) returns _
   claim result.size == axis.count and are_rows(result, items, axis, tilt)
   claim every number, row in result { is_stable(row, items, axis, number, tilt) }
 
-  row_bands = settle(centers_y(items, tilt), tolerance)
+  row_bands = settle(centers_y(items, tilt), tolerance, capacity)
   var members = List.filled(row_bands.count, List<Item<T>>())
   for at, item in items {
     invariant every number, row in members {
@@ -122,13 +127,15 @@ pub fn rows<T: Ordered + Copy>(
 }
 
 // Makes the same rows as `rows` does, and bands the items into columns too, from left to right.
+// Columns have no capacity.
 pub fn grid<T: Ordered + Copy>(
   items: [Item<T>],
   row_tolerance: Tolerance,
   column_tolerance: Tolerance,
   tilt: Tilt = 0,
+  capacity: Capacity = unlimited,
 ) -> Grid<T> {
-  spec plain = rows(items, row_tolerance, tilt)
+  spec plain = rows(items, row_tolerance, tilt, capacity)
 
   claim never panics
   claim terminates
@@ -157,7 +164,7 @@ pub fn grid<T: Ordered + Copy>(
     and every row in result.rows { has_columns(row, items, axis, tilt) }
 
   column_bands = settle(centers_x(items, tilt), column_tolerance)
-  found = rows(items, row_tolerance, tilt)
+  found = rows(items, row_tolerance, tilt, capacity)
   proof entries_are_items(found, items)
   gridded = found.map(row => add_columns(row, column_bands, tilt))
   prove every row in gridded { has_columns(row, items, column_bands, tilt) } by {
@@ -214,12 +221,12 @@ pub fn Grid.cell(self, row: Int, column: Int) -> [GridEntry<T>] {
   entries[first..entries.partition_point(entry => entry.column <= column)]
 }
 
-fn settle(centers: [Position], tolerance: Tolerance) -> Bands {
+fn settle(centers: [Position], tolerance: Tolerance, capacity: Capacity = unlimited) -> Bands {
   // An importer's proofs can't just suppose that this returns.
   claim never panics
   claim terminates
 
-  Bands.new(centers, Limit { spread: steps_per_unit * i128(tolerance) })
+  Bands.new(centers, Limit { spread: steps_per_unit * i128(tolerance), capacity })
 }
 
 // True if an extent, moved to this center in this band, reaches past a center in another band.

@@ -27,6 +27,12 @@ pub fn lines(
   items: [Item<Text>],
   tolerance: ragged.Tolerance,
   tilt: ragged.Tilt = 0,
+  capacity: ragged.Capacity? = none,
 ) -> List<Text> {
-  ragged.rows(items, tolerance, tilt).map(row => row.map(entry => entry.item.value).join(" "))
+  rows = match capacity {
+    some(given) => ragged.rows(items, tolerance, tilt, given)
+    none => ragged.rows(items, tolerance, tilt)
+  }
+
+  rows.map(row => row.map(entry => entry.item.value).join(" "))
 }

@@ -34,6 +34,13 @@ test "a tilt out of range is refused, even with no items" {
   expect is_refused(() => { _ = ragged.grid(items, 0, 0, tilt) }) != is_allowed
 }
 
+test "a capacity under 1 is refused, even with no items" {
+  items = List.filled(each(0, 2), word("a", 0, 0))
+  capacity = each(Int.min_value(), -1, 0, 1, Int.max_value())
+  expect is_refused(() => { _ = ragged.rows(items, 0, capacity: capacity) }) == (capacity < 1)
+  expect is_refused(() => { _ = ragged.grid(items, 0, 0, capacity: capacity) }) == (capacity < 1)
+}
+
 test "a limit out of range is refused, even with no items" {
   items = List.filled(each(0, 2), word("a", 0, 0))
   limit = each(Int.min_value(), -1, 0, 200, 201, Int.max_value())
