@@ -1,11 +1,12 @@
 // Compares the package with a slow model that follows the spec's words, on generated pages.
 
-import ragged { Extent, GridEntry, Item, Tilt, TiltLimit, Tolerance }
+import ragged { Capacity, Extent, GridEntry, Item, Tilt, TiltLimit, Tolerance }
 import random
 
 // Small numbers, so that centers, gaps and whole items often tie.
 type Edge = Int where -12 <= it <= 12
 type Slack = Int where 0 <= it <= 8
+type Few = Int where 1 <= it <= 6
 data Mark { value: Bool, left: Edge, right: Edge, top: Edge, bottom: Edge }
 
 fn page_of(marks: [Mark]) -> List<Item<Int>> {
@@ -36,18 +37,24 @@ fn straighten(item: Item<Int>, tilt: Int) -> Straightened {
   }
 }
 
-fn split(centers: [i128], limit: i128) -> List<List<i128>> {
+fn fits(centers: [i128], limit: i128, capacity: Capacity?) -> Bool {
+  is_too_full = capacity is some(most) and centers.size > most
+  centers[centers.size - 1] - centers[0] <= limit and not is_too_full
+}
+
+fn split(centers: [i128], limit: i128, capacity: Capacity? = none) -> List<List<i128>> {
   if centers.is_empty() { return [] }
-  if centers[centers.size - 1] - centers[0] <= limit { return [copy centers] }
+  are_level = centers.all(center => center == centers[0])
+  if are_level or fits(centers, limit, capacity) { return [copy centers] }
 
   var best = 1
   for at in 2..centers.size {
     gap = centers[at] - centers[at - 1]
     widest = centers[best] - centers[best - 1]
-    if gap > widest or (gap == widest and centers[at - 1] - centers[0] <= limit) { best = at }
+    if gap > widest or (gap == widest and fits(centers[..at], limit, capacity)) { best = at }
   }
 
-  split(centers[..best], limit) + split(centers[best..], limit)
+  split(centers[..best], limit, capacity) + split(centers[best..], limit, capacity)
 }
 
 fn band_of(bands: [List<i128>], span: Span) -> Int {
@@ -66,9 +73,10 @@ fn expect_as_modeled(
   row_tolerance: Tolerance,
   column_tolerance: Tolerance,
   tilt: Tilt,
+  capacity: Capacity? = none,
 ) {
   page = items.map(item => straighten(item, tilt))
-  rows = split(page.map(box => box.y.center).sorted(), unit * row_tolerance)
+  rows = split(page.map(box => box.y.center).sorted(), unit * row_tolerance, capacity)
   columns = split(page.map(box => box.x.center).sorted(), unit * column_tolerance)
   cells = page.map(box => (band_of(rows, box.y), band_of(columns, box.x)))
   across = page.sorted_by(box => {
@@ -85,11 +93,20 @@ fn expect_as_modeled(
     })
   })
 
-  grid = ragged.grid(items, row_tolerance, column_tolerance, tilt)
+  (plain, grid) = match capacity {
+    some(given) => (
+      ragged.rows(items, row_tolerance, tilt, given),
+      ragged.grid(items, row_tolerance, column_tolerance, tilt, given),
+    )
+    none => (
+      ragged.rows(items, row_tolerance, tilt),
+      ragged.grid(items, row_tolerance, column_tolerance, tilt),
+    )
+  }
+
   expect grid.rows == expected
   expect grid.column_count == columns.size
 
-  plain = ragged.rows(items, row_tolerance, tilt)
   expect plain.map(row => row.map(entry => (entry.item, entry.straddles_rows)))
     == expected.map(row => row.map(entry => (entry.item, entry.straddles_rows)))
 
@@ -119,6 +136,42 @@ test "any page comes out as modeled" (
   tilt: Tilt,
 ) {
   for tried in [0, tilt] { expect_as_modeled(items, down, across, tried) }
+}
+
+test "a crowded page comes out as modeled, with a capacity" (
+  marks: List<Mark>,
+  down: Slack,
+  across: Slack,
+  tilt: Tilt,
+  capacity: Few,
+) {
+  for tried in [0, tilt, 200] {
+    expect_as_modeled(page_of(marks), down, across, tried, capacity)
+  }
+}
+
+test "any page comes out as modeled, with any capacity" (
+  items: List<Item<Int>>,
+  down: Tolerance,
+  across: Tolerance,
+  tilt: Tilt,
+  capacity: Capacity,
+) {
+  for tried in [1, 3, capacity] { expect_as_modeled(items, down, across, tilt, tried) }
+}
+
+test "a capacity that the fullest row just meets changes nothing" (
+  marks: List<Mark>,
+  down: Slack,
+  across: Slack,
+  tilt: Tilt,
+) {
+  items = page_of(marks)
+  for tried in [0, tilt] {
+    before = ragged.grid(items, down, across, tried).rows
+    fullest = before.map(row => row.size).max() else 1
+    expect ragged.grid(items, down, across, tried, fullest).rows == before
+  }
 }
 
 test "the largest extents and tolerances come out as modeled" {
