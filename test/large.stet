@@ -15,6 +15,7 @@ fn lay_out(
   rows: Int,
   columns: Int,
   tilt: ragged.Tilt = 0,
+  capacity: ragged.Capacity? = none,
 ) {
   var items = List.filled_by(count, number => {
     (x, y) = center_of(number)
@@ -25,7 +26,11 @@ fn lay_out(
   rng.shuffle(edit items)
 
   start = Clock.monotonic()
-  grid = ragged.grid(items, tolerance, tolerance, tilt)
+  grid = match capacity {
+    some(given) => ragged.grid(items, tolerance, tolerance, tilt, given)
+    none => ragged.grid(items, tolerance, tolerance, tilt)
+  }
+
   Console.print("{name}: {(Clock.monotonic() - start).ms()} ms")
 
   if (grid.rows.size, grid.column_count) != (rows, columns) {
@@ -66,5 +71,19 @@ fn main() {
     growing * (growing + 1) / 2,
     count - growing,
     1,
+  )
+
+  // Nothing is too tall at this tolerance, so the capacity makes every split.
+  loose = count * count
+  lay_out("even gaps, in fours", n => (0, n), loose, count / 4, 1, capacity: 4)
+  lay_out("growing gaps, in fours", n => (0, n * (n + 1) / 2), loose, count - 3, 1, capacity: 4)
+  lay_out("level lines, too full", n => (n % side, n / side), loose, side, 1, capacity: 1)
+  lay_out(
+    "shrinking gaps, half in one row",
+    n => (0, n * count - n * (n + 1) / 2 + n),
+    loose,
+    count / 2 + 1,
+    1,
+    capacity: count / 2,
   )
 }
