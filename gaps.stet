@@ -22,8 +22,8 @@ pub data Limit { spread: Distance, capacity: Capacity = unlimited }
 // True if the stretch from offset `first` to offset `last` has to be cut. Equal offsets are never
 // parted, so one that's too full is only cut if it has some spread.
 fn overflows(offsets: [Distance], limit: Limit, first: Int, last: Int) -> Bool {
-  spread = offsets[last] - offsets[first]
-  spread > limit.spread or (last - first >= limit.capacity and spread > 0)
+  is_too_full = last - first >= limit.capacity
+  offsets[last] - offsets[first] > if is_too_full { 0 } else { limit.spread }
 }
 
 // Gap number n lies between offsets n and n + 1.
@@ -125,12 +125,13 @@ pub fn choose_cuts(offsets: [Distance], limit: Limit) -> List<Bool> {
     invariant are_enough(offsets, is_cut, limit, gap)
 
     // A tie goes to a gap that's already cut, or else to the later one, which keeps pieces full.
+    gap_width = width(offsets, gap)
     while candidates.last() is some(rival) {
       decreases candidates.size
       invariant are_leaders(offsets, is_cut, candidates.items(), start, gap)
 
-      lead = width(offsets, rival) - width(offsets, gap)
-      if lead > 0 or (lead == 0 and is_cut[rival]) { break }
+      rival_width = width(offsets, rival)
+      if rival_width > gap_width or (rival_width == gap_width and is_cut[rival]) { break }
       candidates.pop_back()
     }
 
@@ -138,7 +139,7 @@ pub fn choose_cuts(offsets: [Distance], limit: Limit) -> List<Bool> {
     candidates.push_back(gap)
 
     // Drop the gaps that come before the shortest stretch that ends here and overflows.
-    while overflows(offsets, limit, candidates[0] + 1, gap + 1) {
+    while candidates.size > 1 and overflows(offsets, limit, candidates[0] + 1, gap + 1) {
       decreases candidates.size
       invariant are_leaders(offsets, is_cut, candidates.items(), start, gap + 1)
       invariant candidates.size > 0 and after_last(candidates.items(), start) == gap + 1
