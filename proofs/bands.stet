@@ -117,6 +117,10 @@ pub spec fn stands_apart(centers: [Position], low: Int, high: Int, margin: Int) 
   }
 }
 
+pub spec fn count_within(places: [i128], low: Int, high: Int) -> Int {
+  places.count(place => low <= place <= high)
+}
+
 // A group that fits the limit isn't split at a gap that's within the clear margin around it.
 pub proof fn keeps_group(
   centers: [Position],
@@ -128,6 +132,7 @@ pub proof fn keeps_group(
   b: Position,
 ) {
   require high - low <= limit.spread, stands_apart(centers, low, high, margin)
+  require count_within(centers, low, high) <= limit.capacity
   require centers.has(a), centers.has(b), low <= a <= b <= high, b - a <= margin
 
   claim Bands.new(centers, limit).index_of(a) == Bands.new(centers, limit).index_of(b)
@@ -138,6 +143,14 @@ pub proof fn keeps_group(
   offsets = sorted.map(center => Distance(center - origin))
   prove bands.origin == origin and identical(bands.borders, find_borders(offsets, limit))
   prove every border in bands.borders { is_deserved(border, offsets, limit) }
+  prove count_within(offsets, low - origin, high - origin) <= limit.capacity
+  prove offsets.is_sorted()
+  prove every offset in offsets {
+    low <= offset + origin <= high
+      or offset + origin < low - margin
+      or offset + origin > high + margin
+  }
+
   if bands.index_of(a) < bands.index_of(b) {
     border = bands.borders[bands.index_of(a)]
 
@@ -146,6 +159,8 @@ pub proof fn keeps_group(
         not gaps.deserves_cut(offsets, limit, gap)
       }
     } by {
+      prove low - origin <= offsets[gap] <= offsets[gap + 1] <= high - origin
+      prove offsets[gap + 1] - offsets[gap] <= margin
       spares_group(offsets, limit, low - origin, high - origin, margin, gap)
     }
   }
@@ -159,7 +174,8 @@ proof fn spares_group(
   margin: Int,
   gap: Int,
 ) {
-  require high - low <= limit.spread, 0 <= gap < offsets.size - 1
+  require offsets.is_sorted(), high - low <= limit.spread, 0 <= gap < offsets.size - 1
+  require count_within(offsets, low, high) <= limit.capacity
   require every offset in offsets {
     low <= offset <= high or offset < low - margin or offset > high + margin
   }
@@ -171,12 +187,24 @@ proof fn spares_group(
   prove every first in 0..offsets.size {
     every last in 0..offsets.size {
       if gaps.is_widest(offsets, gap, first, last) {
-        offsets[last] - offsets[first] <= limit.spread
+        offsets[last] - offsets[first] <= limit.spread and last - first < limit.capacity
       }
     }
   } by {
     stays_in_group(offsets, low, high, margin, first, gap, last)
+    run_is_counted(offsets, first, last, offset => low <= offset <= high)
   }
+}
+
+proof fn run_is_counted<T: Exact>(values: [T], first: Int, last: Int, passes: fn(T) -> Bool) {
+  require 0 <= first <= last < values.size, every at in first..=last { passes(values[at]) }
+
+  claim values.count(passes) > last - first
+
+  prove identical(values, values[..first] + values[first..last + 1] + values[last + 1..])
+
+  count_join(values[..first], values[first..last + 1], passes)
+  count_join(values[..first] + values[first..last + 1], values[last + 1..], passes)
 }
 
 // A stretch whose gaps are within the margin can't step out of the group.
