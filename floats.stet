@@ -3,8 +3,13 @@
 part of ragged
 
 // Among items with the very same extents, floats go from least to greatest, and NaNs go last.
-internal proof fn nans_go_last(items: [Item<F64>], tolerance: Tolerance, tilt: Tilt) {
-  claim every row in rows(items, tolerance, tilt) {
+internal proof fn nans_go_last(
+  items: [Item<F64>],
+  tolerance: Tolerance,
+  tilt: Tilt,
+  capacity: Capacity,
+) {
+  claim every row in rows(items, tolerance, tilt, capacity) {
     every right in 0..row.size {
       every left in 0..right {
         a = row[left].item
@@ -21,17 +26,18 @@ internal proof fn floats_ignore_order(
   shuffled: [Item<F64>],
   tolerance: Tolerance,
   tilt: Tilt,
+  capacity: Capacity,
 ) {
   require is_permutation(shuffled, items)
 
-  spec before = rows(items, tolerance, tilt)
-  spec after = rows(shuffled, tolerance, tilt)
+  spec before = rows(items, tolerance, tilt, capacity)
+  spec after = rows(shuffled, tolerance, tilt, capacity)
 
   claim after.size == before.size
   claim every number, row in before { are_alike(row, after[number]) }
 
-  settling_ignores_order(items, shuffled, tolerance, item => item.center_y(tilt))
-  axis = settle(centers_y(items, tilt), tolerance)
+  settling_ignores_order(items, shuffled, tolerance, capacity, item => item.center_y(tilt))
+  axis = settle(centers_y(items, tilt), tolerance, capacity)
   prove every number, row in before { are_alike(row, after[number]) } by {
     float_row_ignores_order(row, after[number], items, shuffled, axis, number, tilt)
   }
@@ -44,19 +50,20 @@ internal proof fn float_columns_ignore_order(
   row_tolerance: Tolerance,
   column_tolerance: Tolerance,
   tilt: Tilt,
+  capacity: Capacity,
 ) {
   require is_permutation(shuffled, items)
 
-  spec before = grid(items, row_tolerance, column_tolerance, tilt)
-  spec after = grid(shuffled, row_tolerance, column_tolerance, tilt)
+  spec before = grid(items, row_tolerance, column_tolerance, tilt, capacity)
+  spec after = grid(shuffled, row_tolerance, column_tolerance, tilt, capacity)
 
   claim after.rows.size == before.rows.size and after.column_count == before.column_count
   claim every number, row in before.rows { have_same_columns(row, after.rows[number]) }
 
-  floats_ignore_order(items, shuffled, row_tolerance, tilt)
-  settling_ignores_order(items, shuffled, column_tolerance, item => item.center_x(tilt))
-  plain = rows(items, row_tolerance, tilt)
-  other_plain = rows(shuffled, row_tolerance, tilt)
+  floats_ignore_order(items, shuffled, row_tolerance, tilt, capacity)
+  settling_ignores_order(items, shuffled, column_tolerance, unlimited, item => item.center_x(tilt))
+  plain = rows(items, row_tolerance, tilt, capacity)
+  other_plain = rows(shuffled, row_tolerance, tilt, capacity)
   axis = settle(centers_x(items, tilt), column_tolerance)
   prove every number, row in before.rows { have_same_columns(row, after.rows[number]) } by {
     columns_follow_extents(row, after.rows[number], plain[number], other_plain[number], axis, tilt)

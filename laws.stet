@@ -4,24 +4,25 @@ part of ragged
 
 // Shuffling the input changes nothing, not even the order of items that sit at the same spot. This
 // is proved for Ints and text. With floats there's an exception, which floats.stet gives.
-pub proof fn tilted_rows_ignore_order<T: Ordered + Copy>(
+pub proof fn capped_rows_ignore_order<T: Ordered + Copy>(
   items: [Item<T>],
   shuffled: [Item<T>],
   tolerance: Tolerance,
   tilt: Tilt,
+  capacity: Capacity,
 ) {
   require is_permutation(shuffled, items)
 
-  claim identical(rows(shuffled, tolerance, tilt), rows(items, tolerance, tilt))
+  claim identical(rows(shuffled, tolerance, tilt, capacity), rows(items, tolerance, tilt, capacity))
 
-  settling_ignores_order(items, shuffled, tolerance, item => item.center_y(tilt))
-  axis = settle(centers_y(items, tilt), tolerance)
-  prove every number, row in rows(items, tolerance, tilt) {
-    identical(rows(shuffled, tolerance, tilt)[number], row)
+  settling_ignores_order(items, shuffled, tolerance, capacity, item => item.center_y(tilt))
+  axis = settle(centers_y(items, tilt), tolerance, capacity)
+  prove every number, row in rows(items, tolerance, tilt, capacity) {
+    identical(rows(shuffled, tolerance, tilt, capacity)[number], row)
   } by {
     row_ignores_order(
       row,
-      rows(shuffled, tolerance, tilt)[number],
+      rows(shuffled, tolerance, tilt, capacity)[number],
       items,
       shuffled,
       axis,
@@ -32,37 +33,39 @@ pub proof fn tilted_rows_ignore_order<T: Ordered + Copy>(
 }
 
 // The same holds of a grid, with its columns and all its flags.
-pub proof fn tilted_grid_ignores_order<T: Ordered + Copy>(
+pub proof fn capped_grid_ignores_order<T: Ordered + Copy>(
   items: [Item<T>],
   shuffled: [Item<T>],
   row_tolerance: Tolerance,
   column_tolerance: Tolerance,
   tilt: Tilt,
+  capacity: Capacity,
 ) {
   require is_permutation(shuffled, items)
 
   claim identical(
-    grid(shuffled, row_tolerance, column_tolerance, tilt),
-    grid(items, row_tolerance, column_tolerance, tilt),
+    grid(shuffled, row_tolerance, column_tolerance, tilt, capacity),
+    grid(items, row_tolerance, column_tolerance, tilt, capacity),
   )
 
-  tilted_rows_ignore_order(items, shuffled, row_tolerance, tilt)
-  settling_ignores_order(items, shuffled, column_tolerance, item => item.center_x(tilt))
+  capped_rows_ignore_order(items, shuffled, row_tolerance, tilt, capacity)
+  settling_ignores_order(items, shuffled, column_tolerance, unlimited, item => item.center_x(tilt))
 }
 
 // Shifting every item by the same amount changes nothing but the items' own extents.
-pub proof fn tilted_rows_ignore_shift<T: Ordered + Copy>(
+pub proof fn capped_rows_ignore_shift<T: Ordered + Copy>(
   items: [Item<T>],
   moved: [Item<T>],
   dx: i128,
   dy: i128,
   tolerance: Tolerance,
   tilt: Tilt,
+  capacity: Capacity,
 ) {
   require moved.size == items.size, every at, item in items { is_shifted(item, moved[at], dx, dy) }
 
-  spec before = rows(items, tolerance, tilt)
-  spec after = rows(moved, tolerance, tilt)
+  spec before = rows(items, tolerance, tilt, capacity)
+  spec after = rows(moved, tolerance, tilt, capacity)
 
   claim after.size == before.size
   claim every number, row in before {
@@ -72,16 +75,16 @@ pub proof fn tilted_rows_ignore_shift<T: Ordered + Copy>(
     }
   }
 
-  axis = settle(centers_y(items, tilt), tolerance)
-  moved_axis = settle(centers_y(moved, tilt), tolerance)
-  row_bands_follow_shift(items, moved, dx, dy, tolerance, tilt)
+  axis = settle(centers_y(items, tilt), tolerance, capacity)
+  moved_axis = settle(centers_y(moved, tilt), tolerance, capacity)
+  row_bands_follow_shift(items, moved, dx, dy, tolerance, tilt, capacity)
   prove every number, row in before { is_shifted_row(row, after[number], dx, dy) } by {
     row_follows_shift(row, after[number], items, moved, axis, moved_axis, dx, dy, number, tilt)
   }
 }
 
 // The same holds of a grid, with its columns and all its flags.
-pub proof fn tilted_grid_ignores_shift<T: Ordered + Copy>(
+pub proof fn capped_grid_ignores_shift<T: Ordered + Copy>(
   items: [Item<T>],
   moved: [Item<T>],
   dx: i128,
@@ -89,19 +92,20 @@ pub proof fn tilted_grid_ignores_shift<T: Ordered + Copy>(
   row_tolerance: Tolerance,
   column_tolerance: Tolerance,
   tilt: Tilt,
+  capacity: Capacity,
 ) {
   require moved.size == items.size, every at, item in items { is_shifted(item, moved[at], dx, dy) }
 
-  spec before = grid(items, row_tolerance, column_tolerance, tilt)
-  spec after = grid(moved, row_tolerance, column_tolerance, tilt)
+  spec before = grid(items, row_tolerance, column_tolerance, tilt, capacity)
+  spec after = grid(moved, row_tolerance, column_tolerance, tilt, capacity)
 
   claim after.rows.size == before.rows.size and after.column_count == before.column_count
   claim every number, row in before.rows { is_shifted_grid_row(row, after.rows[number], dx, dy) }
 
-  tilted_rows_ignore_shift(items, moved, dx, dy, row_tolerance, tilt)
+  capped_rows_ignore_shift(items, moved, dx, dy, row_tolerance, tilt, capacity)
   column_bands_follow_shift(items, moved, dx, dy, column_tolerance, tilt)
-  plain = rows(items, row_tolerance, tilt)
-  moved_plain = rows(moved, row_tolerance, tilt)
+  plain = rows(items, row_tolerance, tilt, capacity)
+  moved_plain = rows(moved, row_tolerance, tilt, capacity)
   axis = settle(centers_x(items, tilt), column_tolerance)
   moved_axis = settle(centers_x(moved, tilt), column_tolerance)
   prove every number, row in before.rows {
@@ -134,9 +138,9 @@ spec fn is_shifted<T: Copy>(item: Item<T>, moved: Item<T>, dx: Int, dy: Int) -> 
     and moved.y.end == item.y.end + dy
 }
 
-// A line isn't broken up. Take a zone no taller than the tolerance, with no center within some
-// margin above or below it. Two items in the zone whose centers are within that margin share a row.
-// The zone and the margin are in steps.
+// A line isn't broken up. Take a zone that's neither too tall nor too full, with no center within
+// some margin above or below it. Two items in the zone whose centers are within that margin share a
+// row. The zone and the margin are in steps.
 internal proof fn rows_keep_lines_whole<T: Ordered + Copy>(
   items: [Item<T>],
   tolerance: Tolerance,
@@ -146,8 +150,10 @@ internal proof fn rows_keep_lines_whole<T: Ordered + Copy>(
   a: Item<T>,
   b: Item<T>,
   tilt: Tilt,
+  capacity: Capacity,
 ) {
   require bottom - top <= in_steps(tolerance)
+  require items.count(item => top <= straight_y(item, tilt) <= bottom) <= capacity
   require every item in items {
     top <= straight_y(item, tilt) <= bottom
       or straight_y(item, tilt) < top - margin
@@ -159,15 +165,16 @@ internal proof fn rows_keep_lines_whole<T: Ordered + Copy>(
     top <= straight_y(a, tilt) <= straight_y(b, tilt) <= bottom
   require straight_y(b, tilt) - straight_y(a, tilt) <= margin
 
-  claim any row in rows(items, tolerance, tilt) {
+  claim any row in rows(items, tolerance, tilt, capacity) {
     includes(items_of(row), a) and includes(items_of(row), b)
   }
 
-  found = rows(items, tolerance, tilt)
-  axis = settle(centers_y(items, tilt), tolerance)
+  found = rows(items, tolerance, tilt, capacity)
+  axis = settle(centers_y(items, tilt), tolerance, capacity)
   settling_keeps_group(
     centers_y(items, tilt),
     tolerance,
+    capacity,
     top,
     bottom,
     margin,
@@ -188,6 +195,7 @@ internal proof fn grid_keeps_columns_whole<T: Ordered + Copy>(
   a: GridEntry<T>,
   b: GridEntry<T>,
   tilt: Tilt,
+  capacity: Capacity,
 ) {
   require right - left <= in_steps(column_tolerance)
   require every item in items {
@@ -199,7 +207,7 @@ internal proof fn grid_keeps_columns_whole<T: Ordered + Copy>(
   require left <= straight_x(a.item, tilt) <= straight_x(b.item, tilt) <= right
   require straight_x(b.item, tilt) - straight_x(a.item, tilt) <= margin
 
-  spec found = grid(items, row_tolerance, column_tolerance, tilt).rows
+  spec found = grid(items, row_tolerance, column_tolerance, tilt, capacity).rows
 
   claim if found.any(row => includes(row, a)) and found.any(row => includes(row, b)) {
     a.column == b.column
@@ -208,7 +216,9 @@ internal proof fn grid_keeps_columns_whole<T: Ordered + Copy>(
   centers = centers_x(items, tilt)
   (a_center, b_center) = (a.item.center_x(tilt), b.item.center_x(tilt))
   if centers.has(a_center) and centers.has(b_center) {
-    settling_keeps_group(centers, column_tolerance, left, right, margin, a_center, b_center)
+    settling_keeps_group(
+      centers, column_tolerance, unlimited, left, right, margin, a_center, b_center,
+    )
   }
 
   // Without these two steps, the proof only just passes.

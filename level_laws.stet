@@ -1,4 +1,5 @@
-// The public laws at a tilt of 0. A law's parameter can't have a default, so each has its own name.
+// The public laws at a tilt of 0, with no capacity. A law's parameter can't have a default, so each
+// has its own name.
 
 part of ragged
 

@@ -6,7 +6,7 @@
 
 pub module
 
-part tilt, search, order, laws, level_laws, search_laws, floats
+part tilt, search, order, laws, tilted_laws, level_laws, search_laws, floats
 part proofs/order, proofs/ragged, proofs/grid, proofs/laws
 part proofs/search, proofs/floats, proofs/values
 
@@ -226,7 +226,11 @@ fn settle(centers: [Position], tolerance: Tolerance, capacity: Capacity = unlimi
   claim never panics
   claim terminates
 
-  Bands.new(centers, Limit { spread: steps_per_unit * i128(tolerance), capacity })
+  Bands.new(centers, limit_of(tolerance, capacity))
+}
+
+fn limit_of(tolerance: Tolerance, capacity: Capacity) -> Limit {
+  Limit { spread: steps_per_unit * i128(tolerance), capacity }
 }
 
 // True if an extent, moved to this center in this band, reaches past a center in another band.

@@ -142,9 +142,33 @@ proof fn cut_is_enough(
     if overflows(offsets, limit, first, gap + 1) { cuts_widest(offsets, cuts, first, gap + 1) }
   } by {
     prove first <= cut and cuts[cut]
-    prove if not overflows(offsets, limit, first, gap) { is_widest(offsets, cut, first, gap + 1) }
+    prove if not overflows(offsets, limit, first, gap) {
+      is_widest(offsets, cut, first, gap + 1)
+    } by {
+      dropped_gaps_are_no_wider(offsets, limit, first, start, gap)
+    }
+
     prove if overflows(offsets, limit, first, gap) { cuts_widest(offsets, cuts, first, gap) }
     cases is_widest(offsets, cut, first, gap + 1)
+  }
+}
+
+// If a stretch only overflows once this gap is added, and then does without its first few gaps,
+// those are no wider than this one. Either this gap makes up for their spread, or they have none.
+proof fn dropped_gaps_are_no_wider(
+  offsets: [Distance],
+  limit: Limit,
+  first: Size,
+  start: Size,
+  gap: Size,
+) {
+  require offsets.is_sorted(), first <= gap, start <= gap, gap + 1 < offsets.size
+  require not overflows(offsets, limit, first, gap), overflows(offsets, limit, start, gap + 1)
+
+  claim every other in first..start { not is_narrower(offsets, gap, other) }
+
+  prove if first < start {
+    offsets[start] - offsets[first] <= offsets[gap + 1] - offsets[gap]
   }
 }
 

@@ -6,15 +6,17 @@ proof fn settling_ignores_order<T: Copy>(
   items: [Item<T>],
   shuffled: [Item<T>],
   tolerance: Tolerance,
+  capacity: Capacity,
   center: fn(Item<T>) -> Position,
 ) {
   require is_permutation(shuffled, items), items.size <= Size.max_items()
 
-  claim identical(settle(shuffled.map(center), tolerance), settle(items.map(center), tolerance))
+  claim identical(
+    settle(shuffled.map(center), tolerance, capacity),
+    settle(items.map(center), tolerance, capacity),
+  )
 
-  bands.ignores_order(items.map(center), shuffled.map(center), Limit {
-    spread: in_steps(tolerance),
-  })
+  bands.ignores_order(items.map(center), shuffled.map(center), limit_of(tolerance, capacity))
 }
 
 proof fn row_ignores_order<T: Ordered + Copy>(
@@ -54,12 +56,13 @@ proof fn settling_follows_shift(
   moved: [Position],
   shift: Int,
   tolerance: Tolerance,
+  capacity: Capacity,
 ) {
   require moved.size == centers.size, centers.size <= Size.max_items()
   require every at, center in centers { moved[at] == center + shift }
 
-  spec axis = settle(centers, tolerance)
-  spec moved_axis = settle(moved, tolerance)
+  spec axis = settle(centers, tolerance, capacity)
+  spec moved_axis = settle(moved, tolerance, capacity)
 
   claim moved_axis.count == axis.count
   claim moved_axis.total_spread() == axis.total_spread()
@@ -68,7 +71,7 @@ proof fn settling_follows_shift(
   }
 
   if centers.size > 0 {
-    bands.follows_shift(centers, moved, shift, Limit { spread: in_steps(tolerance) })
+    bands.follows_shift(centers, moved, shift, limit_of(tolerance, capacity))
   }
 }
 
@@ -79,12 +82,13 @@ proof fn row_bands_follow_shift<T: Copy>(
   dy: Int,
   tolerance: Tolerance,
   tilt: Tilt,
+  capacity: Capacity,
 ) {
   require moved.size == items.size, items.size <= Size.max_items()
   require every at, item in items { is_shifted(item, moved[at], dx, dy) }
 
-  spec axis = settle(centers_y(items, tilt), tolerance)
-  spec moved_axis = settle(centers_y(moved, tilt), tolerance)
+  spec axis = settle(centers_y(items, tilt), tolerance, capacity)
+  spec moved_axis = settle(centers_y(moved, tilt), tolerance, capacity)
 
   claim moved_axis.count == axis.count
   claim every at, item in items {
@@ -92,7 +96,7 @@ proof fn row_bands_follow_shift<T: Copy>(
   }
 
   shift = straight_dy(dx, dy, tilt)
-  settling_follows_shift(centers_y(items, tilt), centers_y(moved, tilt), shift, tolerance)
+  settling_follows_shift(centers_y(items, tilt), centers_y(moved, tilt), shift, tolerance, capacity)
 }
 
 proof fn column_bands_follow_shift<T: Copy>(
@@ -115,7 +119,13 @@ proof fn column_bands_follow_shift<T: Copy>(
   }
 
   shift = straight_dx(dx, dy, tilt)
-  settling_follows_shift(centers_x(items, tilt), centers_x(moved, tilt), shift, tolerance)
+  settling_follows_shift(
+    centers_x(items, tilt),
+    centers_x(moved, tilt),
+    shift,
+    tolerance,
+    unlimited,
+  )
 }
 
 spec fn is_shifted_row<T: Copy>(
@@ -315,6 +325,7 @@ proof fn columns_follow_shift<T: Copy>(
 proof fn settling_keeps_group(
   centers: [Position],
   tolerance: Tolerance,
+  capacity: Capacity,
   low: Position,
   high: Position,
   margin: Distance,
@@ -322,11 +333,12 @@ proof fn settling_keeps_group(
   b: Position,
 ) {
   require high - low <= in_steps(tolerance), bands.stands_apart(centers, low, high, margin)
+  require bands.count_within(centers, low, high) <= capacity
   require centers.has(a), centers.has(b), low <= a <= b <= high, b - a <= margin
 
-  claim share_band(settle(centers, tolerance), a, b)
+  claim share_band(settle(centers, tolerance, capacity), a, b)
 
-  bands.keeps_group(centers, Limit { spread: in_steps(tolerance) }, low, high, margin, a, b)
+  bands.keeps_group(centers, limit_of(tolerance, capacity), low, high, margin, a, b)
 }
 
 spec fn share_band(axis: Bands, a: Position, b: Position) -> Bool {

@@ -12,7 +12,7 @@ proof fn rank_ignores_order<T: Copy>(
 
   claim rank(shuffled, tolerance, tilt) == rank(items, tolerance, tilt)
 
-  settling_ignores_order(items, shuffled, tolerance, item => item.center_y(tilt))
+  settling_ignores_order(items, shuffled, tolerance, unlimited, item => item.center_y(tilt))
 }
 
 proof fn rank_ignores_shift<T: Copy>(
@@ -29,7 +29,13 @@ proof fn rank_ignores_shift<T: Copy>(
   claim rank(moved, tolerance, tilt) == rank(items, tolerance, tilt)
 
   shift = straight_dy(dx, dy, tilt)
-  settling_follows_shift(centers_y(items, tilt), centers_y(moved, tilt), shift, tolerance)
+  settling_follows_shift(
+    centers_y(items, tilt),
+    centers_y(moved, tilt),
+    shift,
+    tolerance,
+    unlimited,
+  )
 }
 
 proof fn spreads_add_up<T: Ordered + Copy>(

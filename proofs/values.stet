@@ -50,8 +50,8 @@ proof fn use_laws<T: Ordered + Copy>(entry: GridEntry<T>) {
   found_tilt_ignores_shift([item], [item], 0, 0, 0, 0)
 
   // Whole lines.
-  rows_keep_lines_whole([item], 0, item.center_y(0), item.center_y(0), 0, item, item, 0)
+  rows_keep_lines_whole([item], 0, item.center_y(0), item.center_y(0), 0, item, item, 0, 1)
 
   // Whole columns.
-  grid_keeps_columns_whole([item], 0, 0, item.center_x(0), item.center_x(0), 0, entry, entry, 0)
+  grid_keeps_columns_whole([item], 0, 0, item.center_x(0), item.center_x(0), 0, entry, entry, 0, 1)
 }

@@ -14,7 +14,7 @@ stet add "$package" local/ragged
 cat > src/main.stet <<'END'
 must not panic
 
-import local/ragged { Extent, Item, Tilt, Tolerance }
+import local/ragged { Capacity, Extent, Item, Tilt, Tolerance }
 
 // A type that the package has never seen.
 pub data Word { text: Text, page: Int }
@@ -25,6 +25,12 @@ pub fn read_all(items: [Item<(Word, F64)>], down: Tolerance) -> List<Item<(Word,
   claim is_permutation(result, items)
 
   ragged.rows(items, down).flat_map(row => row.map(entry => entry.item))
+}
+
+pub fn read_form(items: [Item<(Word, F64)>], capacity: Capacity) -> List<Item<(Word, F64)>> {
+  claim is_permutation(result, items)
+
+  ragged.rows(items, 5, capacity: capacity).flat_map(row => row.map(entry => entry.item))
 }
 
 // A caller that gives no tilt can state the rules in its own words, with no straightening in them.
@@ -116,6 +122,44 @@ pub proof fn ignores_shift_at_a_tilt(
   ragged.tilted_grid_ignores_shift(items, moved, dx, dy, 5, 9, tilt)
 }
 
+pub proof fn ignores_order_with_a_capacity(
+  items: [Item<Word>],
+  shuffled: [Item<Word>],
+  tilt: Tilt,
+  most: Capacity,
+) {
+  require is_permutation(shuffled, items)
+
+  claim identical(ragged.rows(shuffled, 5, tilt, most), ragged.rows(items, 5, tilt, most))
+  claim identical(ragged.grid(shuffled, 5, 9, tilt, most), ragged.grid(items, 5, 9, tilt, most))
+
+  ragged.capped_rows_ignore_order(items, shuffled, 5, tilt, most)
+  ragged.capped_grid_ignores_order(items, shuffled, 5, 9, tilt, most)
+}
+
+pub proof fn ignores_shift_with_a_capacity(
+  items: [Item<Word>],
+  moved: [Item<Word>],
+  dx: Int,
+  dy: Int,
+  tilt: Tilt,
+  most: Capacity,
+) {
+  require moved.size == items.size
+  require every at, item in items {
+    moved[at].value == item.value
+      and is_moved(item.x, moved[at].x, dx)
+      and is_moved(item.y, moved[at].y, dy)
+  }
+
+  claim ragged.rows(moved, 5, tilt, most).size == ragged.rows(items, 5, tilt, most).size
+  claim ragged.grid(moved, 5, 9, tilt, most).column_count
+    == ragged.grid(items, 5, 9, tilt, most).column_count
+
+  ragged.capped_rows_ignore_shift(items, moved, dx, dy, 5, tilt, most)
+  ragged.capped_grid_ignores_shift(items, moved, dx, dy, 5, 9, tilt, most)
+}
+
 pub proof fn finds_fewest_rows(items: [Item<Word>], tilt: Tilt) {
   spec found = ragged.find_tilt(items, 5, 200)
 
@@ -128,7 +172,7 @@ pub fn tilt_of(items: [Item<(Word, F64)>]) -> Tilt { ragged.find_tilt(items, 5, 
 
 fn main() {
   Console.print("{read_all([], 0).size} {ragged.grid<Word>([], 0, 0).cell(0, 0).size}")
-  Console.print("{tilt_of([])}")
+  Console.print("{tilt_of([])} {read_form([], 4).size}")
 }
 END
 
