@@ -39,12 +39,17 @@ pub fn Bands.new(centers: [Position], limit: Limit) -> Bands {
     }
   }
 
+  claim every band in 0..result.count {
+    result.size_of(band, centers) <= limit.capacity or result.is_level(band, centers)
+  }
+
   claim result.has_borders_between(centers)
   claim result.has_ends_of(centers)
 
   sorted = centers.sorted()
   origin = sorted.first() else return Bands { origin: 0, borders: [], end: 0, count: 0 }
-  borders = find_borders(sorted.map(center => Distance(center - origin)), limit)
+  offsets = sorted.map(center => Distance(center - origin))
+  borders = find_borders(offsets, limit)
   end = Distance(sorted[sorted.size - 1] - origin)
   bands = Bands { origin, borders, end, count: borders.size + 1 }
   prove bands.has_borders_between(centers)
@@ -53,6 +58,14 @@ pub fn Bands.new(centers: [Position], limit: Limit) -> Bands {
   } by {
     prove centers.has(origin) and bands.index_of(origin) == 0
     band_has_center(bands, centers, band)
+  }
+
+  prove every band in 0..bands.count {
+    bands.size_of(band, centers) <= limit.capacity or bands.is_level(band, centers)
+  } by {
+    borders_end_long_runs(bands, sorted, offsets, limit)
+    band_keeps_capacity(bands, sorted, limit.capacity, band)
+    fullness_ignores_order(bands, centers, sorted, band)
   }
 
   bands
@@ -76,6 +89,18 @@ pub spec fn Bands.has_ends_of(self, centers: [Position]) -> Bool {
     and every center in centers { 0 <= center - @origin <= @end }
 }
 
+pub spec fn Bands.size_of(self, band: Int, centers: [Position]) -> Int {
+  centers.count(center => @index_of(center) == band)
+}
+
+pub spec fn Bands.is_level(self, band: Int, centers: [Position]) -> Bool {
+  every a in centers {
+    every b in centers {
+      if @index_of(a) == band and @index_of(b) == band { a == b }
+    }
+  }
+}
+
 fn find_borders(offsets: [Distance], limit: Limit) -> List<Border> {
   require offsets.is_sorted()
 
@@ -89,6 +114,7 @@ fn find_borders(offsets: [Distance], limit: Limit) -> List<Border> {
     }
   }
 
+  claim divide_overflows(result, offsets, limit)
   claim match_cuts(result, offsets, gaps.choose_cuts(offsets, limit))
 
   cuts = gaps.choose_cuts(offsets, limit)
@@ -106,6 +132,18 @@ fn find_borders(offsets: [Distance], limit: Limit) -> List<Border> {
   // A cut between two offsets has become a border between them.
   proof cuts_make_borders(offsets, cuts, borders)
   borders
+}
+
+// True if each stretch that overflows has a border inside it.
+spec fn divide_overflows(borders: [Border], offsets: [Distance], limit: Limit) -> Bool {
+  opaque
+  every last in 0..offsets.size {
+    every first in 0..last {
+      if gaps.overflows(offsets, limit, first, last) {
+        any border in borders { offsets[first] < border.after <= offsets[last] }
+      }
+    }
+  }
 }
 
 // True if each cut has a border, and each border is at a cut.

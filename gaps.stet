@@ -21,13 +21,19 @@ pub data Limit { spread: Distance, capacity: Capacity = unlimited }
 
 // True if the stretch from offset `first` to offset `last` has to be cut. Equal offsets are never
 // parted, so one that's too full is only cut if it has some spread.
-fn overflows(offsets: [Distance], limit: Limit, first: Int, last: Int) -> Bool {
+fn must_cut(offsets: [Distance], limit: Limit, first: Int, last: Int) -> Bool {
   is_too_full = last - first >= limit.capacity
   offsets[last] - offsets[first] > if is_too_full { 0 } else { limit.spread }
 }
 
 // Gap number n lies between offsets n and n + 1.
 fn width(offsets: [Distance], gap: Int) -> i128 { offsets[gap + 1] - offsets[gap] }
+
+// True if the stretch is too wide, or has too many offsets and they aren't all equal.
+pub spec fn overflows(offsets: [Distance], limit: Limit, first: Int, last: Int) -> Bool {
+  offsets[last] - offsets[first] > limit.spread
+    or (last - first + 1 > limit.capacity and offsets[first] < offsets[last])
+}
 
 // True if no gap between offsets `first` and `last` is wider than this one.
 pub spec fn is_widest(offsets: [Distance], gap: Int, first: Int, last: Int) -> Bool {
@@ -139,7 +145,7 @@ pub fn choose_cuts(offsets: [Distance], limit: Limit) -> List<Bool> {
     candidates.push_back(gap)
 
     // Drop the gaps that come before the shortest stretch that ends here and overflows.
-    while candidates.size > 1 and overflows(offsets, limit, candidates[0] + 1, gap + 1) {
+    while candidates.size > 1 and must_cut(offsets, limit, candidates[0] + 1, gap + 1) {
       decreases candidates.size
       invariant are_leaders(offsets, is_cut, candidates.items(), start, gap + 1)
       invariant candidates.size > 0 and after_last(candidates.items(), start) == gap + 1
@@ -149,7 +155,7 @@ pub fn choose_cuts(offsets: [Distance], limit: Limit) -> List<Bool> {
     }
 
     spec before = is_cut
-    if overflows(offsets, limit, 0, gap + 1) {
+    if must_cut(offsets, limit, 0, gap + 1) {
       is_cut[candidates[0]] = true
       proof cut_keeps_leaders(offsets, before, is_cut, candidates.items(), start, gap + 1)
       proof cut_is_needed(offsets, before, is_cut, limit, candidates[0], start, gap + 1)

@@ -8,7 +8,7 @@ pub module
 
 part tilt, search, order, laws, tilted_laws, level_laws, search_laws, floats
 part proofs/order, proofs/ragged, proofs/grid, proofs/laws
-part proofs/search, proofs/floats, proofs/values
+part proofs/capacity, proofs/search, proofs/floats, proofs/values
 
 import ./bands { Bands, Position }
 import ./gaps { Distance, Limit, unlimited }
@@ -75,6 +75,8 @@ pub fn rows<T: Ordered + Copy>(
     }
   }
 
+  claim every row in result { row.size <= capacity or is_level(row, tilt) }
+
   // A row's centers are all above those of the rows after it, so equal centers share a row.
   claim every lower in 0..result.size {
     every upper in 0..lower {
@@ -120,6 +122,7 @@ pub fn rows<T: Ordered + Copy>(
   proof rows_follow_bands(found, items, row_bands, tilt)
   proof rows_are_filled(found, items, row_bands, tilt)
   proof rows_fit(found, items, row_bands, tolerance, tilt)
+  proof rows_keep_capacity(found, items, row_bands, tilt, capacity)
   proof rows_descend(found, row_bands, tilt)
   proof ties_are_broken(found, items, row_bands, tilt)
   proof flags_are_exact(found, items, row_bands, tilt)
@@ -252,6 +255,12 @@ spec fn reaches_past(extent: Extent, offset: Int) -> Bool {
 }
 
 spec fn items_of<T: Copy>(row: [RowEntry<T>]) -> List<Item<T>> { row.map(entry => entry.item) }
+
+spec fn is_level<T: Copy>(row: [RowEntry<T>], tilt: Tilt) -> Bool {
+  every a in row {
+    every b in row { straight_y(a.item, tilt) == straight_y(b.item, tilt) }
+  }
+}
 
 spec fn reads_left_to_right<T: Copy>(row: [RowEntry<T>], tilt: Tilt) -> Bool {
   every right in 0..row.size {

@@ -255,3 +255,66 @@ pub proof fn ends_are_exact(bands: Bands, centers: [Position], band: Size) {
     if bands.index_of(center) == band { bands.least_in(band) <= center <= bands.greatest_in(band) }
   }
 }
+
+// True if sorted centers that are in one band, with too many from one to the other, are equal.
+spec fn long_runs_are_level(bands: Bands, sorted: [Position], capacity: Int) -> Bool {
+  every last in 0..sorted.size {
+    every first in 0..last {
+      if last - first >= capacity and sorted[first] < sorted[last] {
+        bands.index_of(sorted[first]) != bands.index_of(sorted[last])
+      }
+    }
+  }
+}
+
+proof fn borders_end_long_runs(
+  bands: Bands,
+  sorted: [Position],
+  offsets: [Distance],
+  limit: Limit,
+) {
+  require are_offsets(offsets, sorted, bands.origin)
+  require divide_overflows(bands.borders, offsets, limit)
+
+  claim long_runs_are_level(bands, sorted, limit.capacity)
+}
+
+proof fn band_keeps_capacity(bands: Bands, sorted: [Position], capacity: Int, band: Int) {
+  require sorted.is_sorted(), capacity >= 1, long_runs_are_level(bands, sorted, capacity)
+
+  claim bands.size_of(band, sorted) <= capacity or bands.is_level(band, sorted)
+
+  first = sorted.find_where(center => bands.index_of(center) == band) else return
+  last = sorted.find_last_where(center => bands.index_of(center) == band) else return
+  count_is_within_span(sorted, first, last, center => bands.index_of(center) == band)
+}
+
+proof fn fullness_ignores_order(
+  bands: Bands,
+  centers: [Position],
+  shuffled: [Position],
+  band: Int,
+) {
+  require is_permutation(shuffled, centers)
+
+  claim bands.size_of(band, shuffled) == bands.size_of(band, centers)
+  claim if bands.is_level(band, shuffled) { bands.is_level(band, centers) }
+}
+
+spec fn are_offsets(offsets: [Distance], sorted: [Position], origin: Int) -> Bool {
+  offsets.size == sorted.size and every at, center in sorted { center == origin + offsets[at] }
+}
+
+proof fn count_is_within_span<T: Exact>(values: [T], first: Int, last: Int, passes: fn(T) -> Bool) {
+  require 0 <= first <= last < values.size
+  require every at, value in values {
+    if passes(value) { first <= at <= last }
+  }
+
+  claim values.count(passes) <= last - first + 1
+
+  prove identical(values, values[..first] + values[first..last + 1] + values[last + 1..])
+
+  count_join(values[..first], values[first..last + 1], passes)
+  count_join(values[..first] + values[first..last + 1], values[last + 1..], passes)
+}

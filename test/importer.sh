@@ -45,6 +45,14 @@ pub proof fn rows_fit_and_go_right(items: [Item<Word>], down: Tolerance) {
   }
 }
 
+pub proof fn only_level_rows_are_too_full(items: [Item<Word>], most: Capacity) {
+  claim every row in ragged.rows(items, 5, capacity: most) {
+    row.size <= most or every entry in row {
+      entry.item.y.start + entry.item.y.end == row[0].item.y.start + row[0].item.y.end
+    }
+  }
+}
+
 pub proof fn ignores_order(
   items: [Item<Word>],
   shuffled: [Item<Word>],
