@@ -115,13 +115,34 @@ fn find_borders(offsets: [Distance], limit: Limit) -> List<Border> {
   }
 
   claim divide_overflows(result, offsets, limit)
+  claim gaps.choose_cuts(offsets, limit) returns _
   claim match_cuts(result, offsets, gaps.choose_cuts(offsets, limit))
 
   cuts = gaps.choose_cuts(offsets, limit)
+  borders = borders_at(offsets, cuts)
+
+  // A cut between two offsets has become a border between them.
+  proof cuts_make_borders(offsets, cuts, borders)
+  borders
+}
+
+fn borders_at(offsets: [Distance], cuts: [Bool]) -> List<Border> {
+  require cuts.size == max(offsets.size - 1, 0)
+
+  spec cuts_ascend = offsets.is_sorted() and every gap, is_cut in cuts {
+    if is_cut { offsets[gap] < offsets[gap + 1] }
+  }
+
+  claim if cuts_ascend { are_in_order(result) }
+  claim match_cuts(result, offsets, cuts)
+
   var borders = List<Border>()
   for gap, is_cut in cuts {
-    invariant are_in_order(borders)
-    invariant every border in borders { border.after <= offsets[gap] }
+    invariant if cuts_ascend { are_in_order(borders) }
+    invariant if cuts_ascend {
+      every border in borders { border.after <= offsets[gap] }
+    }
+
     invariant match_cuts(borders, offsets, cuts[..gap])
 
     if is_cut {
@@ -129,8 +150,6 @@ fn find_borders(offsets: [Distance], limit: Limit) -> List<Border> {
     }
   }
 
-  // A cut between two offsets has become a border between them.
-  proof cuts_make_borders(offsets, cuts, borders)
   borders
 }
 

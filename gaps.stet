@@ -73,7 +73,7 @@ spec fn needs_cut(offsets: [Distance], cuts: [Bool], limit: Limit, gap: Int) -> 
 }
 
 // True if each stretch that overflows, up to offset `end`, is cut at one of its widest gaps.
-spec fn are_enough(offsets: [Distance], cuts: [Bool], limit: Limit, end: Int) -> Bool {
+pub spec fn are_enough(offsets: [Distance], cuts: [Bool], limit: Limit, end: Int) -> Bool {
   every last in 0..min(end + 1, offsets.size) {
     every first in 0..last {
       if overflows(offsets, limit, first, last) { cuts_widest(offsets, cuts, first, last) }
@@ -85,7 +85,7 @@ spec fn cuts_widest(offsets: [Distance], cuts: [Bool], first: Int, last: Int) ->
   any gap in 0..cuts.size { cuts[gap] and is_widest(offsets, gap, first, last) }
 }
 
-spec fn are_needed(offsets: [Distance], cuts: [Bool], limit: Limit) -> Bool {
+pub spec fn are_needed(offsets: [Distance], cuts: [Bool], limit: Limit) -> Bool {
   every gap, is_cut in cuts {
     if is_cut { needs_cut(offsets, cuts, limit, gap) }
   }
@@ -175,4 +175,36 @@ pub proof fn cuts_are_unique(offsets: [Distance], limit: Limit, a: [Bool], b: [B
   claim a == b
 
   first_cuts_agree(offsets, a, b, limit, a.size)
+}
+
+// True if these cuts leave no piece with more offsets than the capacity.
+pub spec fn leave_room(cuts: [Bool], capacity: Int) -> Bool {
+  every last in 0..=cuts.size {
+    every first in 0..last {
+      if last - first >= capacity {
+        any gap in first..last { cuts[gap] }
+      }
+    }
+  }
+}
+
+// The cuts that are right with no capacity are right for any that their pieces fit.
+pub proof fn cuts_ignore_ample_capacity(offsets: [Distance], cuts: [Bool], limit: Limit) {
+  spec uncapped = Limit { spread: limit.spread }
+
+  require offsets.is_sorted(), cuts.size == offsets.size - 1, leave_room(cuts, limit.capacity)
+  require are_needed(offsets, cuts, uncapped), are_enough(offsets, cuts, uncapped, cuts.size)
+
+  claim are_needed(offsets, cuts, limit)
+  claim are_enough(offsets, cuts, limit, cuts.size)
+
+  prove every last in 0..offsets.size {
+    every first in 0..last {
+      every gap in first..last {
+        if cuts[gap] { cuts_widest(offsets, cuts, first, last) }
+      }
+    }
+  } by {
+    widest_is_cut_too(offsets, cuts, uncapped, gap, first, last)
+  }
 }

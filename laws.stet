@@ -138,6 +138,51 @@ spec fn is_shifted<T: Copy>(item: Item<T>, moved: Item<T>, dx: Int, dy: Int) -> 
     and moved.y.end == item.y.end + dy
 }
 
+// A capacity changes nothing if none of the rows that are made without it has more items than that.
+pub proof fn rows_ignore_ample_capacity<T: Ordered + Copy>(
+  items: [Item<T>],
+  tolerance: Tolerance,
+  tilt: Tilt,
+  capacity: Capacity,
+) {
+  spec before = rows(items, tolerance, tilt)
+  spec after = rows(items, tolerance, tilt, capacity)
+
+  require every row in before { row.size <= capacity }
+
+  claim identical(after, before)
+
+  centers = centers_y(items, tilt)
+  axis = settle(centers, tolerance)
+  prove every number in 0..axis.count { axis.size_of(number, centers) <= capacity } by {
+    row_is_as_full_as_band(before[number], items, axis, number, tilt)
+  }
+
+  bands.ignores_ample_capacity(centers, limit_of(tolerance, capacity))
+  prove identical(settle(centers, tolerance, capacity), axis)
+  prove every number, row in before { identical(after[number], row) } by {
+    band_has_one_row(row, after[number], items, axis, number, tilt)
+  }
+}
+
+// The same holds of a grid, with its columns and all its flags.
+pub proof fn grid_ignores_ample_capacity<T: Ordered + Copy>(
+  items: [Item<T>],
+  row_tolerance: Tolerance,
+  column_tolerance: Tolerance,
+  tilt: Tilt,
+  capacity: Capacity,
+) {
+  require every row in rows(items, row_tolerance, tilt) { row.size <= capacity }
+
+  claim identical(
+    grid(items, row_tolerance, column_tolerance, tilt, capacity),
+    grid(items, row_tolerance, column_tolerance, tilt),
+  )
+
+  rows_ignore_ample_capacity(items, row_tolerance, tilt, capacity)
+}
+
 // A line isn't broken up. Take a zone that's neither too tall nor too full, with no center within
 // some margin above or below it. Two items in the zone whose centers are within that margin share a
 // row. The zone and the margin are in steps.

@@ -318,3 +318,79 @@ proof fn count_is_within_span<T: Exact>(values: [T], first: Int, last: Int, pass
   count_join(values[..first], values[first..last + 1], passes)
   count_join(values[..first] + values[first..last + 1], values[last + 1..], passes)
 }
+
+pub proof fn ignores_ample_capacity(centers: [Position], limit: Limit) {
+  require centers.size <= Size.max_items()
+
+  spec uncapped = Limit { spread: limit.spread }
+  spec bands = Bands.new(centers, uncapped)
+
+  require every band in 0..bands.count { bands.size_of(band, centers) <= limit.capacity }
+
+  claim identical(Bands.new(centers, limit), bands)
+
+  if centers.size > 0 {
+    sorted = centers.sorted()
+    offsets = sorted.map(center => Distance(center - sorted[0]))
+    prove identical(bands.borders, find_borders(offsets, uncapped))
+    prove identical(Bands.new(centers, limit).borders, find_borders(offsets, limit))
+    cuts = gaps.choose_cuts(offsets, uncapped)
+    prove every band in 0..=bands.borders.size {
+      bands.size_of(band, sorted) <= limit.capacity
+    } by {
+      fullness_ignores_order(bands, centers, sorted, band)
+    }
+
+    small_bands_leave_room(bands, sorted, offsets, cuts, limit.capacity)
+    gaps.cuts_ignore_ample_capacity(offsets, cuts, limit)
+    gaps.cuts_are_unique(offsets, limit, cuts, gaps.choose_cuts(offsets, limit))
+    prove identical(find_borders(offsets, limit), find_borders(offsets, uncapped))
+  }
+}
+
+proof fn small_bands_leave_room(
+  bands: Bands,
+  sorted: [Position],
+  offsets: [Distance],
+  cuts: [Bool],
+  capacity: Int,
+) {
+  require offsets.is_sorted(), are_offsets(offsets, sorted, bands.origin)
+  require cuts.size == offsets.size - 1, match_cuts(bands.borders, offsets, cuts)
+  require every band in 0..=bands.borders.size { bands.size_of(band, sorted) <= capacity }
+
+  claim gaps.leave_room(cuts, capacity)
+
+  prove every last in 0..=cuts.size {
+    every first in 0..last {
+      if (every gap in first..last { not cuts[gap] }) { last - first < capacity }
+    }
+  } by {
+    uncut_stretch_is_counted(bands, sorted, offsets, cuts, first, last)
+  }
+}
+
+proof fn uncut_stretch_is_counted(
+  bands: Bands,
+  sorted: [Position],
+  offsets: [Distance],
+  cuts: [Bool],
+  first: Int,
+  last: Int,
+) {
+  require offsets.is_sorted(), are_offsets(offsets, sorted, bands.origin)
+  require cuts.size == offsets.size - 1, match_cuts(bands.borders, offsets, cuts)
+  require 0 <= first <= last < sorted.size, every gap in first..last { not cuts[gap] }
+
+  claim bands.size_of(bands.index_of(sorted[first]), sorted) > last - first
+
+  band = bands.index_of(sorted[first])
+  prove every gap in first..last {
+    bands.index_of(sorted[gap]) == bands.index_of(sorted[gap + 1])
+  } by {
+    cut_divides_bands(bands, offsets, cuts, gap, sorted[gap], sorted[gap + 1])
+  }
+
+  prove every at in first..=last { bands.index_of(sorted[at]) == band }
+  run_is_counted(sorted, first, last, center => bands.index_of(center) == band)
+}

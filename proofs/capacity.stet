@@ -53,3 +53,24 @@ proof fn row_keeps_capacity<T: Ordered + Copy>(
   row_follows_band(row, items, axis, number, tilt)
   row_is_as_full_as_band(row, items, axis, number, tilt)
 }
+
+proof fn band_has_one_row<T: Ordered + Copy>(
+  row: [RowEntry<T>],
+  other: [RowEntry<T>],
+  items: [Item<T>],
+  axis: Bands,
+  number: Int,
+  tilt: Tilt,
+) {
+  require is_row(row, items, axis, number, tilt), is_stable(row, items, axis, number, tilt)
+  require is_row(other, items, axis, number, tilt), is_stable(other, items, axis, number, tilt)
+
+  claim identical(other, row)
+
+  stable_sorts_agree(
+    items_of(other),
+    items_of(row),
+    in_band(items, axis, number, tilt),
+    (a, b) => reads_before(a, b, tilt),
+  )
+}

@@ -185,3 +185,50 @@ proof fn first_cuts_agree(offsets: [Distance], a: [Bool], b: [Bool], limit: Limi
     first_cuts_agree(offsets, a, b, limit, last)
   }
 }
+
+// A stretch that's cut anywhere is cut at one of its widest gaps, even if it doesn't overflow.
+proof fn widest_is_cut_too(
+  offsets: [Distance],
+  cuts: [Bool],
+  limit: Limit,
+  cut: Int,
+  first: Int,
+  last: Int,
+) {
+  require offsets.is_sorted(), cuts.size == offsets.size - 1
+  require are_needed(offsets, cuts, limit), are_enough(offsets, cuts, limit, cuts.size)
+  require 0 <= first <= cut < last < offsets.size, cuts[cut]
+
+  claim cuts_widest(offsets, cuts, first, last)
+
+  prove deserves_cut(offsets, limit, cut)
+  prove every from in 0..offsets.size {
+    every to in 0..offsets.size {
+      if is_widest(offsets, cut, from, to) and overflows(offsets, limit, from, to) {
+        cuts_widest(offsets, cuts, first, last)
+      }
+    }
+  } by {
+    // Join it to the stretch that needed the cut, which has no gap that's wider than the cut.
+    joined_stretch_is_cut(offsets, cuts, limit, min(first, from), from, to, max(last, to))
+    cases is_widest(offsets, cut, first, last)
+  }
+}
+
+proof fn joined_stretch_is_cut(
+  offsets: [Distance],
+  cuts: [Bool],
+  limit: Limit,
+  first: Int,
+  from: Int,
+  to: Int,
+  last: Int,
+) {
+  require offsets.is_sorted(), cuts.size == offsets.size - 1
+  require are_enough(offsets, cuts, limit, cuts.size)
+  require 0 <= first <= from < to <= last < offsets.size, overflows(offsets, limit, from, to)
+
+  claim cuts_widest(offsets, cuts, first, last)
+
+  prove overflows(offsets, limit, first, last)
+}

@@ -40,6 +40,9 @@ proof fn use_laws<T: Ordered + Copy>(entry: GridEntry<T>) {
   // Shifts, of rows too.
   grid_ignores_shift([item], [item], 0, 0, 0, 0)
 
+  // A capacity that's never exceeded, for rows too.
+  grid_ignores_ample_capacity([item], 0, 0, 0, unlimited)
+
   // The best tilt.
   found_tilt_is_best([item], 0, 0, 0)
 

@@ -168,6 +168,16 @@ pub proof fn ignores_shift_with_a_capacity(
   ragged.capped_grid_ignores_shift(items, moved, dx, dy, 5, 9, tilt, most)
 }
 
+pub proof fn ignores_ample_capacity(items: [Item<Word>], tilt: Tilt) {
+  require every row in ragged.rows(items, 5, tilt) { row.size <= 4 }
+
+  claim identical(ragged.rows(items, 5, tilt, 4), ragged.rows(items, 5, tilt))
+  claim identical(ragged.grid(items, 5, 9, tilt, 4), ragged.grid(items, 5, 9, tilt))
+
+  ragged.rows_ignore_ample_capacity(items, 5, tilt, 4)
+  ragged.grid_ignores_ample_capacity(items, 5, 9, tilt, 4)
+}
+
 pub proof fn finds_fewest_rows(items: [Item<Word>], tilt: Tilt) {
   spec found = ragged.find_tilt(items, 5, 200)
 
