@@ -2,7 +2,8 @@
 Puts items whose positions are only roughly equal, such as the words on a scanned form, in reading
 order. Sorting by height scrambles each line, and a comparison with a tolerance contradicts itself.
 This package first settles the items into rows, splitting any that's too tall at its widest gap, and
-then orders each row across. It can find columns too, and read a page that was scanned at a tilt.
+then orders each row across. It can find columns too, read a page that was scanned at a tilt, and split
+rows that have more items than you expect.
 
 Add it to a project with `stet add PATH_TO_THIS_FOLDER local/ragged`.
 
@@ -84,14 +85,60 @@ the one nearest 0, and then to the positive one.
 list, since a false tilt that joins a short line to a long one gives fewer rows. Keep the limit as low as
 your scans allow, and if you know the tilt, pass that instead.
 
+## When to give a capacity
+A *capacity* is how many items fit in one row. Give one when you know the most that a line can have, and no
+one tolerance suits the whole page. On a form with tightly printed lines above handwriting that wanders, a
+tolerance that's wide enough for the handwriting runs the printed lines together.
+
+```stet
+import local/ragged { Extent, Item }
+
+fn field(text: Str, x: Int, y: Int) -> Item<Text> {
+  Item { value: text, x: Extent.between(x - 20, x + 20), y: Extent.between(y - 5, y + 5) }
+}
+
+fn main() {
+  fields = [
+    field("Name:", 0, 0),
+    field("Ada", 100, 1),
+    field("Born:", 0, 12),
+    field("1815", 100, 13),
+    field("Signed:", 0, 50),
+    field("A.L.", 100, 68),
+  ]
+
+  // Prints "Name: Ada", "Born: 1815" and "Signed: A.L.". With no capacity, the first two are one row.
+  for row in ragged.rows(fields, tolerance: 20, capacity: 2) {
+    Console.print(row.map(entry => entry.item.value).join(" "))
+  }
+
+  // Prints "1815".
+  grid = ragged.grid(fields, row_tolerance: 20, column_tolerance: 10, capacity: 2)
+  for entry in grid.cell(1, 1) { Console.print(entry.item.value) }
+}
+```
+
+A row with more items than the capacity is *too full*. It's split just as one that's too tall is: at its
+widest gap, and then each part again while it's too tall or too full. Flags and cells follow the rows that
+result. Columns have no capacity, and `find_tilt` takes none.
+
+- **A row whose centers are all level is never split,** since level items always share a row. So that
+  row can have more items than the capacity. Check its size before you copy it into a fixed number of slots.
+- **Every item counts.** If a field comes as two words, or a line has a stray speck, a capacity that only
+  counts the fields breaks the line up. Leave it out for running text.
+- **A row may have fewer items,** and is never filled up. Two tight lines that are half empty can still
+  come out as one row, if together they fit both the tolerance and the capacity.
+
 ## Calls
 | Call | What it gives |
 |-|-|
-| `rows(items, tolerance, tilt = 0)` | The rows from top to bottom, each a list of entries from left to right. An entry has its `item`, and `straddles_rows`. |
-| `grid(items, row_tolerance, column_tolerance, tilt = 0)` | A `Grid`, with the same `rows` and a `column_count`. Its entries also have a `column`, `straddles_columns` and `shares_cell`. |
+| `rows(items, tolerance, tilt = 0, capacity = unlimited)` | The rows from top to bottom, each a list of entries from left to right. An entry has its `item`, and `straddles_rows`. |
+| `grid(items, row_tolerance, column_tolerance, tilt = 0, capacity = unlimited)` | A `Grid`, with the same `rows` and a `column_count`. Its entries also have a `column`, `straddles_columns` and `shares_cell`. |
 | `find_tilt(items, tolerance, limit)` | A guess at the page's tilt, for that row tolerance. The limit is from 0 to 200. |
 | `grid.cell(row, column)` | The entries in one cell, counting from 0. It's empty if there are none. |
 | `Extent.between(a, b)` | The extent between two edges, in either order. |
+
+A capacity is a whole number of 1 or more. Leaving it out is the same as giving `Int.max_value()`.
 
 An item *straddles* if its extent reaches past the center of an item in another row or column, as a
 stamp or a wide heading does. It still belongs to just one, the one that its own center is in. It
@@ -115,45 +162,49 @@ stamp or a wide heading does. It still belongs to just one, the one that its own
   equal but can be told apart, such as 0.0 and -0.0, keep the input's order too.
 
 `rows` and `grid` take O(n log n) time and O(n) memory. A grid of a million items took 0.4 to 2.3 seconds,
-depending on their shape. Each value is also copied a few times. One that has the same extents as
-another is read in full, once, to look for a NaN.
+depending on their shape, with a capacity or without. Each value is also copied a few times. One that has
+the same extents as another is read in full, once, to look for a NaN.
 
 `find_tilt` takes O(n log n) time for each tilt that it tries, and never reads a value. At a limit of 100,
 5,000 words took 50 ms.
 
 ## What's proved
 The proofs are checked for items whose values are `Int`, `Text` or `F64`, at any positions, any
-tolerance and any tilt. Centers here are the straightened ones.
+tolerance, any tilt and any capacity. Centers here are the straightened ones.
 - Every item comes back unchanged in exactly one row, and a grid has the same rows as `rows` gives.
 - No row or column is empty, and none has centers that spread wider than its tolerance.
+- No row has more items than the capacity, unless all its centers are level.
+- A capacity changes nothing that `rows` or `grid` returns, if none of the rows that are made without it
+  has more items than that.
 - Each row's centers are all above the next row's, and each column's are all left of the next
   column's. So items with equal centers share a row or a column.
 - Within a row, centers go from left to right. Items whose centers have the same x go by the higher
   center, then the wider, then the taller, and then the lesser value, with NaNs last.
-- A line or a column isn't broken up if it fits the tolerance, and no gap inside it is as wide as the
-  gaps on either side of it.
-- Any stretch of centers that spreads wider than the tolerance is split at one of its widest gaps. A
-  gap is only split if it's the last of the widest in such a stretch, and none of the others that tie
-  with it there is split. Just one way of splitting meets both rules. This is proved of the step that
-  settles one axis, and rows and columns are proved to follow that step.
+- A line isn't broken up if it fits the tolerance and the capacity, and no gap inside it is as wide as the
+  gaps on either side of it. The same goes for a column, which only has to fit its tolerance.
+- Any stretch of centers that spreads wider than the tolerance, or is too full and not all level, is split
+  at one of its widest gaps. A gap is only split if it's the last of the widest in such a stretch, and none
+  of the others that tie with it there is split. Just one way of splitting meets both rules. This is proved
+  of the step that settles one axis, and rows and columns are proved to follow that step.
 - Shifting every item by the same amount changes only the items' own extents, in `rows` and in `grid`.
 - With Ints or text, shuffling the input changes nothing that `rows` or `grid` returns. With floats,
   all it can do to the rows is trade one NaN for another, or 0.0 for -0.0, at the very same extents.
   The columns and flags stay the same.
 - `straddles_rows`, `straddles_columns` and `shares_cell` are set exactly when they're true.
 - `cell` returns exactly the entries in that cell, and `Extent.between` has the two edges it was given.
-- The tilt that's found is within the limit, and no tilt within the limit gives fewer rows. Ties go by the
-  sum of the rows' spreads, then to the tilt nearest 0, and then to the positive one.
+- The tilt that's found is within the limit, and no tilt within the limit gives fewer rows, with no
+  capacity. Ties go by the sum of the rows' spreads, then to the tilt nearest 0, and then to the positive one.
 - Neither a shuffle nor a shift changes the tilt that's found, even with floats.
 - `rows`, `grid` and `find_tilt` always finish, and neither they nor `cell` can panic, given enough memory.
 
-Your own proofs can cite the `pub` laws in laws.stet, level_laws.stet and search_laws.stet, which are then
-proved again for your type of value. Those about a shuffle's rows or grid are refused if it holds a float,
-and may be if it holds a list.
+Your own proofs can cite the `pub` laws in laws.stet, tilted_laws.stet, level_laws.stet and
+search_laws.stet, which are then proved again for your type of value. Those about a shuffle's rows or grid
+are refused if it holds a float, and may be if it holds a list.
 
 ## What's only tested
 - That those two rules for splitting give the same answer as splitting at the widest gap, again and
-  again. A slow model does it that way, and is compared with the package on generated pages and tilts.
+  again. A slow model does it that way, and is compared with the package on generated pages, tilts and
+  capacities.
 - That the tilt that's found is the page's real one. It is on five made-up pages of 5,000 words.
 - That NaNs, and 0.0 and -0.0, keep the input's order at one spot.
 - Values of other types. There are examples with a NaN inside a tuple, and inside a record's list.
@@ -164,5 +215,5 @@ The running time isn't proved. Scripts try a million items, large values at a cr
 search of 5,000 words takes under a second.
 
 ## What's checked at run time
-A negative tolerance, a tilt or a limit that's out of range, or an `Extent` that's built or changed to end
-before it starts, panics where the caller makes it. Tests show that each of these is refused.
+A negative tolerance, a capacity under 1, a tilt or a limit that's out of range, or an `Extent` that's built
+or changed to end before it starts, panics where the caller makes it. Tests show that each of these is refused.

@@ -21,3 +21,4 @@ expect_example_to_print() {
 
 expect_example_to_print 1 'Name: Ada\nBorn: 1815\n1815\n'
 expect_example_to_print 2 'tilt 50\nName: Ada\nBorn: 1815\n1815 at 858, 170\n'
+expect_example_to_print 3 'Name: Ada\nBorn: 1815\nSigned: A.L.\n1815\n'
