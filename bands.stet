@@ -138,11 +138,11 @@ fn borders_at(offsets: [Distance], cuts: [Bool]) -> List<Border> {
 
   var borders = List<Border>()
   for gap, is_cut in cuts {
-    invariant if cuts_ascend { are_in_order(borders) }
     invariant if cuts_ascend {
       every border in borders { border.after <= offsets[gap] }
     }
 
+    // The borders so far are those of the cuts so far.
     invariant match_cuts(borders, offsets, cuts[..gap])
 
     if is_cut {

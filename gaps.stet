@@ -158,6 +158,8 @@ pub fn choose_cuts(offsets: [Distance], limit: Limit) -> List<Bool> {
     if must_cut(offsets, limit, 0, gap + 1) {
       is_cut[candidates[0]] = true
       proof cut_keeps_leaders(offsets, before, is_cut, candidates.items(), start, gap + 1)
+
+      // The new cut is needed, and is enough for the stretches that end here.
       proof cut_is_needed(offsets, before, is_cut, limit, candidates[0], start, gap + 1)
       proof cut_is_enough(offsets, before, is_cut, limit, candidates[0], start, gap)
     }

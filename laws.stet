@@ -159,7 +159,6 @@ pub proof fn rows_ignore_ample_capacity<T: Ordered + Copy>(
   }
 
   bands.ignores_ample_capacity(centers, limit_of(tolerance, capacity))
-  prove identical(settle(centers, tolerance, capacity), axis)
   prove every number, row in before { identical(after[number], row) } by {
     band_has_one_row(row, after[number], items, axis, number, tilt)
   }

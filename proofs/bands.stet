@@ -144,7 +144,6 @@ pub proof fn keeps_group(
   prove bands.origin == origin and identical(bands.borders, find_borders(offsets, limit))
   prove every border in bands.borders { is_deserved(border, offsets, limit) }
   prove count_within(offsets, low - origin, high - origin) <= limit.capacity
-  prove offsets.is_sorted()
   prove every offset in offsets {
     low <= offset + origin <= high
       or offset + origin < low - margin
@@ -159,8 +158,6 @@ pub proof fn keeps_group(
         not gaps.deserves_cut(offsets, limit, gap)
       }
     } by {
-      prove low - origin <= offsets[gap] <= offsets[gap + 1] <= high - origin
-      prove offsets[gap + 1] - offsets[gap] <= margin
       spares_group(offsets, limit, low - origin, high - origin, margin, gap)
     }
   }
@@ -200,11 +197,6 @@ proof fn run_is_counted<T: Exact>(values: [T], first: Int, last: Int, passes: fn
   require 0 <= first <= last < values.size, every at in first..=last { passes(values[at]) }
 
   claim values.count(passes) > last - first
-
-  prove identical(values, values[..first] + values[first..last + 1] + values[last + 1..])
-
-  count_join(values[..first], values[first..last + 1], passes)
-  count_join(values[..first] + values[first..last + 1], values[last + 1..], passes)
 }
 
 // A stretch whose gaps are within the margin can't step out of the group.
@@ -335,16 +327,11 @@ pub proof fn ignores_ample_capacity(centers: [Position], limit: Limit) {
     prove identical(bands.borders, find_borders(offsets, uncapped))
     prove identical(Bands.new(centers, limit).borders, find_borders(offsets, limit))
     cuts = gaps.choose_cuts(offsets, uncapped)
-    prove every band in 0..=bands.borders.size {
-      bands.size_of(band, sorted) <= limit.capacity
-    } by {
-      fullness_ignores_order(bands, centers, sorted, band)
-    }
+    prove every band in 0..=bands.borders.size { bands.size_of(band, sorted) <= limit.capacity }
 
     small_bands_leave_room(bands, sorted, offsets, cuts, limit.capacity)
     gaps.cuts_ignore_ample_capacity(offsets, cuts, limit)
     gaps.cuts_are_unique(offsets, limit, cuts, gaps.choose_cuts(offsets, limit))
-    prove identical(find_borders(offsets, limit), find_borders(offsets, uncapped))
   }
 }
 
@@ -385,12 +372,5 @@ proof fn uncut_stretch_is_counted(
   claim bands.size_of(bands.index_of(sorted[first]), sorted) > last - first
 
   band = bands.index_of(sorted[first])
-  prove every gap in first..last {
-    bands.index_of(sorted[gap]) == bands.index_of(sorted[gap + 1])
-  } by {
-    cut_divides_bands(bands, offsets, cuts, gap, sorted[gap], sorted[gap + 1])
-  }
-
-  prove every at in first..=last { bands.index_of(sorted[at]) == band }
   run_is_counted(sorted, first, last, center => bands.index_of(center) == band)
 }

@@ -12,8 +12,6 @@ proof fn row_is_as_full_as_band<T: Ordered + Copy>(
   require is_row(row, items, axis, number, tilt), items.size <= Size.max_items()
 
   claim row.size == axis.size_of(number, centers_y(items, tilt))
-
-  prove row.size == in_band(items, axis, number, tilt).size
 }
 
 proof fn rows_keep_capacity<T: Ordered + Copy>(

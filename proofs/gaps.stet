@@ -137,7 +137,6 @@ proof fn cut_is_enough(
 
   claim are_enough(offsets, cuts, limit, gap + 1)
 
-  prove are_enough(offsets, cuts, limit, gap)
   prove every first in 0..gap + 1 {
     if overflows(offsets, limit, first, gap + 1) { cuts_widest(offsets, cuts, first, gap + 1) }
   } by {
@@ -149,7 +148,6 @@ proof fn cut_is_enough(
     }
 
     prove if overflows(offsets, limit, first, gap) { cuts_widest(offsets, cuts, first, gap) }
-    cases is_widest(offsets, cut, first, gap + 1)
   }
 }
 
@@ -166,10 +164,6 @@ proof fn dropped_gaps_are_no_wider(
   require not overflows(offsets, limit, first, gap), overflows(offsets, limit, start, gap + 1)
 
   claim every other in first..start { not is_narrower(offsets, gap, other) }
-
-  prove if first < start {
-    offsets[start] - offsets[first] <= offsets[gap + 1] - offsets[gap]
-  }
 }
 
 proof fn first_cuts_agree(offsets: [Distance], a: [Bool], b: [Bool], limit: Limit, count: Int) {
@@ -201,7 +195,6 @@ proof fn widest_is_cut_too(
 
   claim cuts_widest(offsets, cuts, first, last)
 
-  prove deserves_cut(offsets, limit, cut)
   prove every from in 0..offsets.size {
     every to in 0..offsets.size {
       if is_widest(offsets, cut, from, to) and overflows(offsets, limit, from, to) {
@@ -211,7 +204,6 @@ proof fn widest_is_cut_too(
   } by {
     // Join it to the stretch that needed the cut, which has no gap that's wider than the cut.
     joined_stretch_is_cut(offsets, cuts, limit, min(first, from), from, to, max(last, to))
-    cases is_widest(offsets, cut, first, last)
   }
 }
 
