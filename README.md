@@ -170,7 +170,8 @@ the same extents as another is read in full, once, to look for a NaN.
 
 ## What's proved
 The proofs are checked for items whose values are `Int`, `Text` or `F64`, at any positions, any
-tolerance, any tilt and any capacity. Centers here are the straightened ones.
+tolerance, any tilt and any capacity. Centers here are the straightened ones. A *gap* is the distance from
+one center to the next: downward for rows, and across for columns.
 - Every item comes back unchanged in exactly one row, and a grid has the same rows as `rows` gives.
 - No row or column is empty, and none has centers that spread wider than its tolerance.
 - No row has more items than the capacity, unless all its centers are level.
@@ -181,25 +182,28 @@ tolerance, any tilt and any capacity. Centers here are the straightened ones.
 - Within a row, centers go from left to right. Items whose centers have the same x go by the higher
   center, then the wider, then the taller, and then the lesser value, with NaNs last.
 - A line isn't broken up if it fits the tolerance and the capacity, and no gap inside it is as wide as the
-  gaps on either side of it. The same goes for a column, which only has to fit its tolerance.
-- Any stretch of centers that spreads wider than the tolerance, or is too full and not all level, is split
-  at one of its widest gaps. A gap is only split if it's the last of the widest in such a stretch, and none
-  of the others that tie with it there is split. Just one way of splitting meets both rules. This is proved
-  of the step that settles one axis, and rows and columns are proved to follow that step.
+  gaps above and below it. The same goes for a column, which only has to fit its tolerance.
+- Rows and columns are split by two rules, which together allow just one answer:
+  - Any run of neighboring centers that spreads wider than the tolerance, or is too full and not all level,
+    is split at one of its widest gaps.
+  - Every split is needed by some such run. It's at the last of that run's widest gaps, and the run's
+    other widest gaps aren't split.
 - Shifting every item by the same amount changes only the items' own extents, in `rows` and in `grid`.
 - With Ints or text, shuffling the input changes nothing that `rows` or `grid` returns. With floats,
   all it can do to the rows is trade one NaN for another, or 0.0 for -0.0, at the very same extents.
   The columns and flags stay the same.
-- `straddles_rows`, `straddles_columns` and `shares_cell` are set exactly when they're true.
+- `straddles_rows`, `straddles_columns` and `shares_cell` are set on every item that straddles or shares a
+  cell, and on no other.
 - `cell` returns exactly the entries in that cell, and `Extent.between` has the two edges it was given.
 - The tilt that's found is within the limit, and no tilt within the limit gives fewer rows, with no
   capacity. Ties go by the sum of the rows' spreads, then to the tilt nearest 0, and then to the positive one.
 - Neither a shuffle nor a shift changes the tilt that's found, even with floats.
 - `rows`, `grid` and `find_tilt` always finish, and neither they nor `cell` can panic, given enough memory.
+  The mistakes under "What's checked at run time" do panic, in your code, before the call starts.
 
 Your own proofs can cite the `pub` laws in laws.stet, tilted_laws.stet, level_laws.stet and
-search_laws.stet, which are then proved again for your type of value. Those about a shuffle's rows or grid
-are refused if it holds a float, and may be if it holds a list.
+search_laws.stet, which are then proved again for your type of value. The laws that a shuffle leaves the
+rows or the grid unchanged are refused if that type holds a float, and may be refused if it holds a list.
 
 ## What's only tested
 - That those two rules for splitting give the same answer as splitting at the widest gap, again and
