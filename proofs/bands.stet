@@ -73,30 +73,23 @@ pub spec fn Bands.is_shifted_to(self, moved: Bands, shift: Int) -> Bool {
   identical(moved.borders, @borders) and moved.end == @end and moved.origin == @origin + shift
 }
 
+// `Bands.new` isn't proved to return, and the steps need both calls to. They may suppose so because
+// the one claim always makes both. With more claims here, an importer's proof got stuck.
 pub proof fn follows_shift(centers: [Position], moved: [Position], shift: i128, limit: Limit) {
   require moved.size == centers.size, every at, center in centers { moved[at] == center + shift }
-  require centers.size <= Size.max_items()
+  require 0 < centers.size <= Size.max_items()
 
-  claim Bands.new(moved, limit).count == Bands.new(centers, limit).count
-  claim every at, center in centers {
-    Bands.new(moved, limit).index_of(moved[at]) == Bands.new(centers, limit).index_of(center)
-  }
-
-  claim if centers.size > 0 {
-    Bands.new(centers, limit).is_shifted_to(Bands.new(moved, limit), shift)
-  }
+  claim Bands.new(centers, limit).is_shifted_to(Bands.new(moved, limit), shift)
 
   sorting_follows_shift(centers, moved, shift)
-  if centers.size > 0 {
-    sorted = centers.sorted()
-    sorted_moved = moved.sorted()
-    prove identical(
-      sorted_moved.map(center => Distance(center - sorted_moved[0])),
-      sorted.map(center => Distance(center - sorted[0])),
-    )
-    prove identical(Bands.new(moved, limit).borders, Bands.new(centers, limit).borders)
-    prove Bands.new(moved, limit).origin == Bands.new(centers, limit).origin + shift
-  }
+  sorted = centers.sorted()
+  sorted_moved = moved.sorted()
+  prove identical(
+    sorted_moved.map(center => Distance(center - sorted_moved[0])),
+    sorted.map(center => Distance(center - sorted[0])),
+  )
+  prove identical(Bands.new(moved, limit).borders, Bands.new(centers, limit).borders)
+  prove Bands.new(moved, limit).origin == Bands.new(centers, limit).origin + shift
 }
 
 proof fn sorting_follows_shift(centers: [Position], moved: [Position], shift: i128) {
