@@ -101,6 +101,7 @@ proof fn cut_is_needed(
 
   claim are_needed(offsets, cuts, limit)
 
+  // The earlier cuts are still needed, since no need depends on a later cut.
   prove every gap, is_cut in cuts {
     if is_cut { needs_cut(offsets, cuts, limit, gap) }
   } by {
