@@ -1,7 +1,9 @@
 # Reviews
 
 ## 2027-01-08, at 921a6f0 (after capacities)
-**No bug was found.**
+**No wrong answer was found.** The review missed one fault, which the gate then showed, and which is now
+fixed: an importer that cited `found_tilt_ignores_shift` was refused, though the README says that it can
+cite any `pub` law. test/importer.sh has the case.
 
 ### What was tried
 All of it was run from new projects that import the package.
