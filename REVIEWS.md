@@ -41,3 +41,39 @@ Each of these follows README.md or NOTES.md, but could hurt a user. Items are po
 6. **Repeated items are slow if their values share a large list of floats.** 50,000 items that each refer
    to one Frozen list of a million F64s take 9 ms, but 30 s when they sit two to a spot. The README says
    that each such value is read in full. With shared text or bytes, it stays at a few milliseconds.
+
+## 2027-01-08, at 745c2f8 (where the last review didn't look)
+**No bug was found.** Case 7 below matters most: an ordinary bill is misread, and nothing warns of it.
+
+### What was tried
+.ci/run passes on a clean clone, and the demo prints the right table. The rest was run from new importers.
+- Native, JavaScript and Wasm builds against a new model in exact fractions. All three agreed with it on
+  4,000 pages of up to 300 boxes, with positions around 2^31, 2^53 and the ends of Int, and huge capacities.
+- Fourteen more types of value, shuffled and repeated at each spot, in optimized and development builds.
+  They include borrowed text and slices, u64, i128, a Decimal, a tree and a 9,000-byte array.
+- Each of the 17 `pub` laws cited alone, and each call alone under `must not panic`, all with `--fresh`.
+  Then the laws for eight more types of value, less the shuffle laws for floats and lists. All were proved.
+- "No slower", against the versions before tilts and before capacities, from 12 items to a million. Small
+  and full pages together run 1% fewer instructions than before capacities, and 5% fewer than before tilts.
+  Times are about the same. Pages of 12 items were from 4% quicker to 18% slower, depending on the run.
+- Refusals in an optimized build, 16 calls from tasks on one list, and every cell of a million-item row.
+
+### For the owner to decide
+These follow the tickets' rules, and are numbered on from the last review's. Items are given by their centers.
+7. **A level bill with a heading and a total gets a false tilt, which gives each name the next line's price.**
+   Take boxes 80 wide and 20 tall: "Items" at (0, 0), name n at (0, 30n) and price n at (1000, 30n) for n from
+   1 to 20, and a total at (1000, 630). At tolerance 10 and tilt 0, its 22 rows are right. But with a limit of
+   just 35, or two degrees, `find_tilt` gives 30. That makes 21 rows, "Items, price 1", "name 1, price 2" and
+   so on, and at a column tolerance of 40 the grid has two columns and no flag. Of 200 such bills with ragged
+   positions, all were misread. The README warns of pages where *few* lines have more than one item, and here
+   20 of 22 do. Should the search change, or at least that warning?
+8. **A capacity breaks up every line of a page that's given twice,** as in a PDF that fakes bold by printing
+   twice. Give a (0, 0), b (100, 1), c (0, 12) and d (100, 13) twice each, at tolerance 20 and capacity 2. The
+   rows are "a a", "b b", "c c" and "d d". `grid` flags the shared cells, but `rows` gives no sign.
+9. **On a tilted page, long lines all straddle.** A line that's 1,000 wide and 20 tall has an upright box 70
+   tall at tilt 50, and straightening keeps that height. Ten such boxes, 30 apart, get the right rows at
+   tolerance 10, but all ten are flagged, so a real stamp wouldn't stand out. Scanned level, none is.
+10. **Shared text can be slow too,** despite the end of case 6, if it comes first in the value. 50,000 values
+    `(page, index)` that share one Frozen text of 1 MB take 19 ms apart, 3 s at two to a spot, and 100 s all
+    at one spot. As `(index, page)`, the last takes 50 ms. A plain sort of such values is nearly as slow (16 s
+    against 19 s, for 10,000). Should the README's O(n log n) mention the cost of comparing values?
