@@ -77,3 +77,22 @@ test "at a tilt, it's the straightened centers that have to be level" {
   expect lines(points, 100, tilt: 50, capacity: 1) == ["c", "a b"]
   expect lines(points, 100, tilt: 0, capacity: 1) == ["a c", "b"]
 }
+
+test "an item that's given twice counts twice toward the capacity" {
+  once = [point("a", 0, 0), point("b", 100, 1), point("c", 0, 12), point("d", 100, 13)]
+  expect lines(once[..] + once, 20, capacity: 2) == ["a a", "b b", "c c", "d d"]
+  expect lines(once[..] + once, 20, capacity: 4) == ["a a b b", "c c d d"]
+}
+
+test "a capacity parts the lines of a page that rises, and its columns are straightened" {
+  points = [point("a", 0, 0), point("b", 1000, -50), point("c", 0, 10), point("d", 1000, -40)]
+  expect lines(points, 20, tilt: -50, capacity: 2) == ["a b", "c d"]
+
+  (across, column_count, columns) = each((1, 2, [0, 1, 0, 1]), (0, 4, [1, 3, 0, 2]))
+  grid = ragged.grid(points, 20, across, tilt: -50, capacity: 2)
+  entries = grid.rows.flat_map(row => copy row)
+  expect grid.column_count == column_count
+  expect entries.map(entry => entry.item.value) == ["a", "b", "c", "d"]
+  expect entries.map(entry => entry.column) == columns
+  expect not entries.any(e => e.straddles_rows or e.straddles_columns or e.shares_cell)
+}

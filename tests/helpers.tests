@@ -1,20 +1,22 @@
 import ragged { Extent, Item }
 
-// A word that's 20 wide and 10 tall, around this center.
-pub fn word(text: Str, x: Int, y: Int) -> Item<Text> {
-  Item { value: text, x: Extent.between(x - 10, x + 10), y: Extent.between(y - 5, y + 5) }
-}
-
 pub fn boxed(text: Str, left: Int, right: Int, top: Int, bottom: Int) -> Item<Text> {
   Item { value: text, x: Extent.between(left, right), y: Extent.between(top, bottom) }
 }
+
+// A box around this center, whose width and height are even.
+pub fn centered(text: Str, x: Int, y: Int, width: Int, height: Int) -> Item<Text> {
+  boxed(text, x - width / 2, x + width / 2, y - height / 2, y + height / 2)
+}
+
+pub fn word(text: Str, x: Int, y: Int) -> Item<Text> { centered(text, x, y, 20, 10) }
 
 pub fn point(text: Str, x: Int, y: Int) -> Item<Text> { boxed(text, x, x, y, y) }
 
 // Two lines of two words, at a tilt of 50.
 pub fn tilted_form() -> List<Item<Text>> {
   centers = [("Name:", 100, 100), ("Ada", 900, 140), ("Born:", 98, 140), ("1815", 898, 180)]
-  centers.map(((text, x, y)) => boxed(text, x - 40, x + 40, y - 10, y + 10))
+  centers.map(((text, x, y)) => centered(text, x, y, 80, 20))
 }
 
 // Points at the least and greatest positions, named by their x and then their y.

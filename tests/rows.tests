@@ -1,6 +1,6 @@
 import ragged { Extent, Item }
 import random
-import ./helpers { boxed, lines, word }
+import ./helpers { boxed, lines, point, word }
 
 test "words at slightly different heights read as lines" {
   words = [
@@ -92,6 +92,15 @@ test "an item has to pass the nearest center of the next row, and not just touch
 
 test "nothing straddles when there's only one row" {
   expect straddlers([word("a", 0, 0), boxed("tall", 0, 1, -900, 902)], 2) == []
+}
+
+test "a distant speck can change where a line is split, and nothing is flagged" {
+  points = [point("a", 0, 0), point("b", 0, 5), point("c", 100, 9)]
+  expect lines(points, 4) == ["a", "b c"]
+
+  specked = points[..] + [point("s", 900, 2)]
+  expect lines(specked, 4) == ["a s", "b", "c"]
+  expect straddlers(specked, 4) == []
 }
 
 test "values that don't compare, such as NaN, can't disturb the order of positions" (seed: u16) {

@@ -1,5 +1,5 @@
 import ragged
-import ./helpers { boxed, far_corners, lines, point, tilted_form }
+import ./helpers { boxed, centered, far_corners, lines, point, tilted_form }
 
 test "a tilted form only reads as lines at its tilt" {
   expect lines(tilted_form(), 10, tilt: 0) == ["Name:", "Born: Ada", "1815"]
@@ -37,6 +37,13 @@ test "an item straddles if it reaches past a straightened center" {
   rows = ragged.rows([boxed("A", -10, 10, -10, 10), point("B", 500, y)], 5, tilt: 100)
   expect rows.map(row => row.map(entry => (entry.item.value, entry.straddles_rows)))
     == [[("A", y == 58)], [("B", false)]]
+}
+
+test "straightening keeps a box's height, so the boxes of long tilted lines all straddle" {
+  (height, tilt, straddles) = each((70, 50, true), (20, 0, false))
+  boxes = List.filled_by(10, n => centered("{n}", 500, 30 * n, 1000, height))
+  expect ragged.rows(boxes, 10, tilt).map(row => row.map(e => (e.item, e.straddles_rows)))
+    == boxes.map(box => List.filled(1, (box, straddles)))
 }
 
 test "the farthest positions work at the steepest tilt" {
