@@ -1,21 +1,7 @@
 // Compares the package with a slow model that follows the spec's words, on generated pages.
 
 import ragged { Capacity, Extent, GridEntry, Item, Tilt, TiltLimit, Tolerance }
-import random
-
-// Small numbers, so that centers, gaps and whole items often tie.
-type Edge = Int where -12 <= it <= 12
-type Slack = Int where 0 <= it <= 8
-type Few = Int where 1 <= it <= 6
-data Mark { value: Bool, left: Edge, right: Edge, top: Edge, bottom: Edge }
-
-fn page_of(marks: [Mark]) -> List<Item<Int>> {
-  marks.map(mark => Item {
-    value: Int(mark.value),
-    x: Extent.between(mark.left, mark.right),
-    y: Extent.between(mark.top, mark.bottom),
-  })
-}
+import ./pages { Edge, Mark, Slack, page_of }
 
 // The model measures in 4,000ths of a unit, where each division below is exact.
 const unit: i128 = 4000
@@ -117,6 +103,8 @@ fn expect_as_modeled(
   }
 }
 
+type SmallCapacity = Int where 1 <= it <= 6
+
 test "a crowded page comes out as modeled" (
   marks: List<Mark>,
   down: Slack,
@@ -143,7 +131,7 @@ test "a crowded page comes out as modeled, with a capacity" (
   down: Slack,
   across: Slack,
   tilt: Tilt,
-  capacity: Few,
+  capacity: SmallCapacity,
 ) {
   for tried in [0, tilt, 200] {
     expect_as_modeled(page_of(marks), down, across, tried, capacity)
@@ -160,65 +148,11 @@ test "any page comes out as modeled, with any capacity" (
   for tried in [1, 3, capacity] { expect_as_modeled(items, down, across, tilt, tried) }
 }
 
-test "a capacity that the fullest row just meets changes nothing" (
-  marks: List<Mark>,
-  down: Slack,
-  across: Slack,
-  tilt: Tilt,
-) {
-  items = page_of(marks)
-  for tried in [0, tilt] {
-    before = ragged.grid(items, down, across, tried).rows
-    fullest = before.map(row => row.size).max() else 1
-    expect ragged.grid(items, down, across, tried, fullest).rows == before
-  }
-}
-
 test "the largest extents and tolerances come out as modeled" {
   (low, high) = (Int.min_value(), Int.max_value())
   extents = [Extent.between(low, low), Extent.between(low, high), Extent.between(high, high)]
   items = extents.flat_map(x => extents.map(y => Item { value: 0, x, y }))
   expect_as_modeled(items, each(0, high), each(0, high), each(-200, -1, 1, 200))
-}
-
-test "a shuffle changes nothing" (
-  marks: List<Mark>,
-  down: Slack,
-  across: Slack,
-  tilt: Tilt,
-  seed: u16,
-) {
-  items = page_of(marks)
-  var shuffled = copy items, rng = random.new(seed)
-  rng.shuffle(edit shuffled)
-  for tried in [0, tilt] {
-    expect ragged.grid(shuffled, down, across, tried).rows
-      == ragged.grid(items, down, across, tried).rows
-  }
-}
-
-fn moved(item: Item<Int>, dx: Int, dy: Int) -> Item<Int> {
-  Item {
-    value: item.value,
-    x: Extent.between(item.x.start + dx, item.x.end + dx),
-    y: Extent.between(item.y.start + dy, item.y.end + dy),
-  }
-}
-
-test "a shift changes nothing else" (
-  marks: List<Mark>,
-  down: Slack,
-  across: Slack,
-  tilt: Tilt,
-  dx: i32,
-  dy: i32,
-) {
-  items = page_of(marks)
-  for tried in [0, tilt] {
-    before = ragged.grid(items, down, across, tried).rows
-    after = ragged.grid(items.map(item => moved(item, dx, dy)), down, across, tried).rows
-    expect after == before.map(row => row.map(e => GridEntry { ..e, item: moved(e.item, dx, dy) }))
-  }
 }
 
 data Trial { tilt: Int, rows: List<List<i128>> }

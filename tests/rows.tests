@@ -1,5 +1,4 @@
 import ragged { Extent, Item }
-import random
 import ./helpers { boxed, lines, point, word }
 
 test "words at slightly different heights read as lines" {
@@ -101,16 +100,4 @@ test "a distant speck can change where a line is split, and nothing is flagged" 
   specked = points[..] + [point("s", 900, 2)]
   expect lines(specked, 4) == ["a s", "b", "c"]
   expect straddlers(specked, 4) == []
-}
-
-test "values that don't compare, such as NaN, can't disturb the order of positions" (seed: u16) {
-  var rng = random.new(seed)
-  items = List.filled_by(200, _ => {
-    x = rng.below(8)
-    value = if rng.below(3) == 0 { 0.0 / 0.0 } else { rng.float() }
-    Item { value, x: Extent.between(x, x), y: Extent.between(0, 0) }
-  })
-
-  found = ragged.rows(items, 0).map(row => row.map(entry => entry.item.x.start))
-  expect found == [items.map(item => item.x.start).sorted()]
 }

@@ -93,3 +93,15 @@ test "NaNs and signed zeros keep their rules in a row of both lone and shared sp
   expect found.map(item => (item.x, item.value.bits()))
     == expected.map(item => (item.x, item.value.bits()))
 }
+
+test "values that don't compare, such as NaN, can't disturb the order of positions" (seed: u16) {
+  var rng = random.new(seed)
+  items = List.filled_by(200, _ => {
+    x = rng.below(8)
+    value = if rng.below(3) == 0 { 0.0 / 0.0 } else { rng.float() }
+    Item { value, x: Extent.between(x, x), y: Extent.between(0, 0) }
+  })
+
+  found = ragged.rows(items, 0).map(row => row.map(entry => entry.item.x.start))
+  expect found == [items.map(item => item.x.start).sorted()]
+}
