@@ -18,11 +18,7 @@ fn fits(piece: [Distance], limit: Distance, capacity: Capacity) -> Bool {
 }
 
 // The spec's rule, as it's worded, with the choice among ties that NOTES.md gives.
-fn model(
-  offsets: [Distance],
-  limit: Distance,
-  capacity: Capacity = unlimited,
-) -> List<List<Distance>> {
+fn model(offsets: [Distance], limit: Distance, capacity: Capacity) -> List<List<Distance>> {
   if offsets.is_empty() { return [] }
   if fits(offsets, limit, capacity) or offsets.min() == offsets.max() { return [copy offsets] }
 
@@ -73,43 +69,30 @@ test "equal offsets stay together, even when they're too many" {
 }
 
 test "every list of up to seven small gaps is cut as the model cuts it" {
+  capacity = each(1, 2, 3, 4, 5, 6, 7, unlimited)
+  limit = each(0, 1, 2, 3, 4, 5, 6, 18)
   for count in 0..=7 {
     for code in 0..1 << (2 * count) {
       offsets = offsets_with_gaps(List.filled_by(count, at => u8((code >> (2 * at)) % 4)))
-      for limit in 0..=6 { expect pieces(offsets, limit) == model(offsets, limit) }
-    }
-  }
-}
-
-test "longer lists are cut as the model cuts them" (gaps: List<u8>, limit: u8) {
-  offsets = offsets_with_gaps(gaps)
-  expect pieces(offsets, limit) == model(offsets, limit)
-
-  // Narrow gaps tie more often.
-  crowded = offsets_with_gaps(gaps.map(gap => gap % 5))
-  expect pieces(crowded, limit % 16) == model(crowded, limit % 16)
-}
-
-test "every list of up to six small gaps is cut as the model cuts it, at each capacity" {
-  capacity = each(1..=7)
-  for count in 0..=6 {
-    for code in 0..1 << (2 * count) {
-      offsets = offsets_with_gaps(List.filled_by(count, at => u8((code >> (2 * at)) % 4)))
-      for limit in [0, 1, 2, 3, 4, 6, 18] {
-        expect pieces(offsets, limit, capacity) == model(offsets, limit, capacity)
-      }
+      expect pieces(offsets, limit, capacity) == model(offsets, limit, capacity)
     }
   }
 }
 
 type SmallCapacity = Int where 1 <= it <= 12
 
-test "longer lists are cut as the model cuts them, with a capacity" (
+test "longer lists are cut as the model cuts them" (
   gaps: List<u8>,
-  limit: u8,
-  capacity: SmallCapacity,
+  any_limit: u8,
+  any_capacity: SmallCapacity,
 ) {
-  for offsets in [offsets_with_gaps(gaps), offsets_with_gaps(gaps.map(gap => gap % 3))] {
-    expect pieces(offsets, limit, capacity) == model(offsets, limit, capacity)
+  // Narrow gaps tie more often.
+  for widths in [gaps, gaps.map(gap => gap % 5), gaps.map(gap => gap % 3)] {
+    offsets = offsets_with_gaps(widths)
+    for limit in [any_limit, any_limit % 16] {
+      for capacity in [unlimited, any_capacity] {
+        expect pieces(offsets, limit, capacity) == model(offsets, limit, capacity)
+      }
+    }
   }
 }

@@ -1,4 +1,4 @@
-import ragged { Extent, Item }
+import ragged { Capacity, Extent, Grid, Item, RowEntry, Tilt, Tolerance }
 
 pub fn boxed(text: Str, left: Int, right: Int, top: Int, bottom: Int) -> Item<Text> {
   Item { value: text, x: Extent.between(left, right), y: Extent.between(top, bottom) }
@@ -25,16 +25,34 @@ pub fn far_corners() -> List<Item<Text>> {
   [point("LL", low, low), point("LG", low, high), point("GL", high, low), point("GG", high, high)]
 }
 
+// With no capacity, this and `grid_of` leave the argument out. If they passed a huge one in its
+// place, the package's own default would go untested.
+pub fn rows_of<T: Ordered + Copy>(
+  items: [Item<T>],
+  tolerance: Tolerance,
+  tilt: Tilt,
+  capacity: Capacity?,
+) -> List<List<RowEntry<T>>> {
+  given = capacity else return ragged.rows(items, tolerance, tilt)
+  ragged.rows(items, tolerance, tilt, given)
+}
+
+pub fn grid_of<T: Ordered + Copy>(
+  items: [Item<T>],
+  row_tolerance: Tolerance,
+  column_tolerance: Tolerance,
+  tilt: Tilt,
+  capacity: Capacity?,
+) -> Grid<T> {
+  given = capacity else return ragged.grid(items, row_tolerance, column_tolerance, tilt)
+  ragged.grid(items, row_tolerance, column_tolerance, tilt, given)
+}
+
 pub fn lines(
   items: [Item<Text>],
-  tolerance: ragged.Tolerance,
-  tilt: ragged.Tilt = 0,
-  capacity: ragged.Capacity? = none,
+  tolerance: Tolerance,
+  tilt: Tilt = 0,
+  capacity: Capacity? = none,
 ) -> List<Text> {
-  rows = match capacity {
-    some(given) => ragged.rows(items, tolerance, tilt, given)
-    none => ragged.rows(items, tolerance, tilt)
-  }
-
-  rows.map(row => row.map(entry => entry.item.value).join(" "))
+  rows_of(items, tolerance, tilt, capacity).map(row => row.map(entry => entry.item.value).join(" "))
 }

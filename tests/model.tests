@@ -1,6 +1,7 @@
 // Compares the package with a slow model that follows the spec's words, on generated pages.
 
 import ragged { Capacity, Extent, GridEntry, Item, Tilt, TiltLimit, Tolerance }
+import ./helpers { grid_of, rows_of }
 import ./pages { Edge, Mark, Slack, page_of }
 
 // The model measures in 4,000ths of a unit, where each division below is exact.
@@ -79,20 +80,11 @@ fn expect_as_modeled(
     })
   })
 
-  (plain, grid) = match capacity {
-    some(given) => (
-      ragged.rows(items, row_tolerance, tilt, given),
-      ragged.grid(items, row_tolerance, column_tolerance, tilt, given),
-    )
-    none => (
-      ragged.rows(items, row_tolerance, tilt),
-      ragged.grid(items, row_tolerance, column_tolerance, tilt),
-    )
-  }
-
+  grid = grid_of(items, row_tolerance, column_tolerance, tilt, capacity)
   expect grid.rows == expected
   expect grid.column_count == columns.size
 
+  plain = rows_of(items, row_tolerance, tilt, capacity)
   expect plain.map(row => row.map(entry => (entry.item, entry.straddles_rows)))
     == expected.map(row => row.map(entry => (entry.item, entry.straddles_rows)))
 
@@ -109,11 +101,16 @@ test "a crowded page comes out as modeled" (
   marks: List<Mark>,
   down: Slack,
   across: Slack,
-  tilt: Tilt,
+  any_tilt: Tilt,
+  any_capacity: SmallCapacity,
 ) {
+  capacities: List<Capacity?> = [none, any_capacity]
+
   // Straightened centers tie most often at round tilts.
-  for tried in [0, tilt, 100, -125, 200, -200] {
-    expect_as_modeled(page_of(marks), down, across, tried)
+  for tilt in [0, any_tilt, 100, -125, 200, -200] {
+    for capacity in capacities {
+      expect_as_modeled(page_of(marks), down, across, tilt, capacity)
+    }
   }
 }
 
@@ -121,31 +118,13 @@ test "any page comes out as modeled" (
   items: List<Item<Int>>,
   down: Tolerance,
   across: Tolerance,
-  tilt: Tilt,
+  any_tilt: Tilt,
+  any_capacity: Capacity,
 ) {
-  for tried in [0, tilt] { expect_as_modeled(items, down, across, tried) }
-}
-
-test "a crowded page comes out as modeled, with a capacity" (
-  marks: List<Mark>,
-  down: Slack,
-  across: Slack,
-  tilt: Tilt,
-  capacity: SmallCapacity,
-) {
-  for tried in [0, tilt, 200] {
-    expect_as_modeled(page_of(marks), down, across, tried, capacity)
+  capacities: List<Capacity?> = [none, 1, 3, any_capacity]
+  for tilt in [0, any_tilt] {
+    for capacity in capacities { expect_as_modeled(items, down, across, tilt, capacity) }
   }
-}
-
-test "any page comes out as modeled, with any capacity" (
-  items: List<Item<Int>>,
-  down: Tolerance,
-  across: Tolerance,
-  tilt: Tilt,
-  capacity: Capacity,
-) {
-  for tried in [1, 3, capacity] { expect_as_modeled(items, down, across, tilt, tried) }
 }
 
 test "the largest extents and tolerances come out as modeled" {
