@@ -2,7 +2,7 @@
 
 part proofs/bands
 
-import ./gaps { Distance, Limit }
+import ./gaps { Distance, Allowance }
 
 // A place on an axis, in steps so small that a straightened center is always a whole number.
 pub type Position = i128 where -(1 << 75) <= it < 1 << 75
@@ -23,7 +23,7 @@ spec fn are_in_order(borders: [Border]) -> Bool {
 }
 
 // The centers may be in any order, and may repeat.
-pub fn Bands.new(centers: [Position], limit: Limit) -> Bands {
+pub fn Bands.new(centers: [Position], allowance: Allowance) -> Bands {
   claim never panics
   claim terminates
 
@@ -35,12 +35,12 @@ pub fn Bands.new(centers: [Position], limit: Limit) -> Bands {
 
   claim every a in centers {
     every b in centers {
-      if result.index_of(a) == result.index_of(b) { a - b <= limit.spread }
+      if result.index_of(a) == result.index_of(b) { a - b <= allowance.spread }
     }
   }
 
   claim every band in 0..result.count {
-    result.size_of(band, centers) <= limit.capacity or result.is_level(band, centers)
+    result.size_of(band, centers) <= allowance.capacity or result.is_level(band, centers)
   }
 
   claim result.has_borders_between(centers)
@@ -49,7 +49,7 @@ pub fn Bands.new(centers: [Position], limit: Limit) -> Bands {
   sorted = centers.sorted()
   origin = sorted.first() else return Bands { origin: 0, borders: [], end: 0, count: 0 }
   offsets = sorted.map(center => Distance(center - origin))
-  borders = find_borders(offsets, limit)
+  borders = find_borders(offsets, allowance)
   end = Distance(sorted[sorted.size - 1] - origin)
   bands = Bands { origin, borders, end, count: borders.size + 1 }
   prove bands.has_borders_between(centers)
@@ -61,10 +61,10 @@ pub fn Bands.new(centers: [Position], limit: Limit) -> Bands {
   }
 
   prove every band in 0..bands.count {
-    bands.size_of(band, centers) <= limit.capacity or bands.is_level(band, centers)
+    bands.size_of(band, centers) <= allowance.capacity or bands.is_level(band, centers)
   } by {
-    borders_end_long_runs(bands, sorted, offsets, limit)
-    band_keeps_capacity(bands, sorted, limit.capacity, band)
+    borders_end_long_runs(bands, sorted, offsets, allowance)
+    band_keeps_capacity(bands, sorted, allowance.capacity, band)
     fullness_ignores_order(bands, centers, sorted, band)
   }
 
@@ -101,24 +101,24 @@ pub spec fn Bands.is_level(self, band: Int, centers: [Position]) -> Bool {
   }
 }
 
-fn find_borders(offsets: [Distance], limit: Limit) -> List<Border> {
+fn find_borders(offsets: [Distance], allowance: Allowance) -> List<Border> {
   require offsets.is_sorted()
 
   claim are_in_order(result)
-  claim every border in result { is_deserved(border, offsets, limit) }
+  claim every border in result { is_deserved(border, offsets, allowance) }
   claim every a in offsets {
     every b in offsets {
-      if b - a > limit.spread {
+      if b - a > allowance.spread {
         any border in result { a < border.after <= b }
       }
     }
   }
 
-  claim divide_overflows(result, offsets, limit)
-  claim gaps.choose_cuts(offsets, limit) returns _
-  claim match_cuts(result, offsets, gaps.choose_cuts(offsets, limit))
+  claim divide_overflows(result, offsets, allowance)
+  claim gaps.choose_cuts(offsets, allowance) returns _
+  claim match_cuts(result, offsets, gaps.choose_cuts(offsets, allowance))
 
-  cuts = gaps.choose_cuts(offsets, limit)
+  cuts = gaps.choose_cuts(offsets, allowance)
   borders = borders_at(offsets, cuts)
 
   // A cut between two offsets has become a border between them.
@@ -154,11 +154,11 @@ fn borders_at(offsets: [Distance], cuts: [Bool]) -> List<Border> {
 }
 
 // True if each stretch that overflows has a border inside it.
-spec fn divide_overflows(borders: [Border], offsets: [Distance], limit: Limit) -> Bool {
+spec fn divide_overflows(borders: [Border], offsets: [Distance], allowance: Allowance) -> Bool {
   opaque
   every last in 0..offsets.size {
     every first in 0..last {
-      if gaps.overflows(offsets, limit, first, last) {
+      if gaps.overflows(offsets, allowance, first, last) {
         any border in borders { offsets[first] < border.after <= offsets[last] }
       }
     }
@@ -182,11 +182,11 @@ spec fn spans(border: Border, offsets: [Distance], gap: Int) -> Bool {
   0 <= gap < offsets.size - 1 and border.before == offsets[gap] and border.after == offsets[gap + 1]
 }
 
-spec fn is_deserved(border: Border, offsets: [Distance], limit: Limit) -> Bool {
+spec fn is_deserved(border: Border, offsets: [Distance], allowance: Allowance) -> Bool {
   any gap in 0..offsets.size - 1 {
     border.before == offsets[gap]
       and border.after == offsets[gap + 1]
-      and gaps.deserves_cut(offsets, limit, gap)
+      and gaps.deserves_cut(offsets, allowance, gap)
   }
 }
 
@@ -227,13 +227,13 @@ pub fn Bands.is_overrun(self, band: Size, from: i128, to: i128) -> Bool {
 }
 
 // Neighboring centers are in different bands exactly where `choose_cuts` cuts between them.
-pub proof fn split_at_cuts(centers: [Position], limit: Limit, gap: Size) {
+pub proof fn split_at_cuts(centers: [Position], allowance: Allowance, gap: Size) {
   require gap + 1 < centers.size
 
-  spec bands = Bands.new(centers, limit)
+  spec bands = Bands.new(centers, allowance)
   spec sorted = centers.sorted()
   spec offsets = sorted.map(center => Distance(center - sorted[0]))
-  spec cuts = gaps.choose_cuts(offsets, limit)
+  spec cuts = gaps.choose_cuts(offsets, allowance)
 
   claim cuts[gap] == (bands.index_of(sorted[gap]) != bands.index_of(sorted[gap + 1]))
 

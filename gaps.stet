@@ -17,22 +17,22 @@ pub type Capacity = Int where it >= 1
 pub const unlimited: Capacity = Int.max_value()
 
 // How wide a piece may spread, and how many offsets it may hold.
-pub data Limit { spread: Distance, capacity: Capacity = unlimited }
+pub data Allowance { spread: Distance, capacity: Capacity = unlimited }
 
 // True if the stretch from offset `first` to offset `last` has to be cut. Equal offsets are never
 // parted, so one that's too full is only cut if it has some spread.
-fn must_cut(offsets: [Distance], limit: Limit, first: Int, last: Int) -> Bool {
-  is_too_full = last - first >= limit.capacity
-  offsets[last] - offsets[first] > if is_too_full { 0 } else { limit.spread }
+fn must_cut(offsets: [Distance], allowance: Allowance, first: Int, last: Int) -> Bool {
+  is_too_full = last - first >= allowance.capacity
+  offsets[last] - offsets[first] > if is_too_full { 0 } else { allowance.spread }
 }
 
 // Gap number n lies between offsets n and n + 1.
 fn width(offsets: [Distance], gap: Int) -> i128 { offsets[gap + 1] - offsets[gap] }
 
 // True if the stretch is too wide, or has too many offsets and they aren't all equal.
-pub spec fn overflows(offsets: [Distance], limit: Limit, first: Int, last: Int) -> Bool {
-  offsets[last] - offsets[first] > limit.spread
-    or (last - first + 1 > limit.capacity and offsets[first] < offsets[last])
+pub spec fn overflows(offsets: [Distance], allowance: Allowance, first: Int, last: Int) -> Bool {
+  offsets[last] - offsets[first] > allowance.spread
+    or (last - first + 1 > allowance.capacity and offsets[first] < offsets[last])
 }
 
 // True if no gap between offsets `first` and `last` is wider than this one.
@@ -43,10 +43,10 @@ pub spec fn is_widest(offsets: [Distance], gap: Int, first: Int, last: Int) -> B
 }
 
 // True if the gap is the widest in some stretch that overflows.
-pub spec fn deserves_cut(offsets: [Distance], limit: Limit, gap: Int) -> Bool {
+pub spec fn deserves_cut(offsets: [Distance], allowance: Allowance, gap: Int) -> Bool {
   any first in 0..offsets.size {
     any last in 0..offsets.size {
-      is_widest(offsets, gap, first, last) and overflows(offsets, limit, first, last)
+      is_widest(offsets, gap, first, last) and overflows(offsets, allowance, first, last)
     }
   }
 }
@@ -64,19 +64,19 @@ spec fn is_narrower(offsets: [Distance], gap: Int, other: Int) -> Bool {
 }
 
 // True if the gap wins in some stretch that overflows.
-spec fn needs_cut(offsets: [Distance], cuts: [Bool], limit: Limit, gap: Int) -> Bool {
+spec fn needs_cut(offsets: [Distance], cuts: [Bool], allowance: Allowance, gap: Int) -> Bool {
   any first in 0..offsets.size {
     any last in 0..offsets.size {
-      wins(offsets, cuts, gap, first, last) and overflows(offsets, limit, first, last)
+      wins(offsets, cuts, gap, first, last) and overflows(offsets, allowance, first, last)
     }
   }
 }
 
 // True if each stretch that overflows, up to offset `end`, is cut at one of its widest gaps.
-pub spec fn are_enough(offsets: [Distance], cuts: [Bool], limit: Limit, end: Int) -> Bool {
+pub spec fn are_enough(offsets: [Distance], cuts: [Bool], allowance: Allowance, end: Int) -> Bool {
   every last in 0..min(end + 1, offsets.size) {
     every first in 0..last {
-      if overflows(offsets, limit, first, last) { cuts_widest(offsets, cuts, first, last) }
+      if overflows(offsets, allowance, first, last) { cuts_widest(offsets, cuts, first, last) }
     }
   }
 }
@@ -85,30 +85,30 @@ spec fn cuts_widest(offsets: [Distance], cuts: [Bool], first: Int, last: Int) ->
   any gap in 0..cuts.size { cuts[gap] and is_widest(offsets, gap, first, last) }
 }
 
-pub spec fn are_needed(offsets: [Distance], cuts: [Bool], limit: Limit) -> Bool {
+pub spec fn are_needed(offsets: [Distance], cuts: [Bool], allowance: Allowance) -> Bool {
   every gap, is_cut in cuts {
-    if is_cut { needs_cut(offsets, cuts, limit, gap) }
+    if is_cut { needs_cut(offsets, cuts, allowance, gap) }
   }
 }
 
 // Returns whether to cut each gap.
-pub fn choose_cuts(offsets: [Distance], limit: Limit) -> List<Bool> {
+pub fn choose_cuts(offsets: [Distance], allowance: Allowance) -> List<Bool> {
   require offsets.is_sorted()
 
   claim result.size == max(offsets.size - 1, 0)
 
   // Together these leave no choice, even among gaps that tie.
-  claim are_needed(offsets, result, limit)
-  claim are_enough(offsets, result, limit, result.size)
+  claim are_needed(offsets, result, allowance)
+  claim are_enough(offsets, result, allowance, result.size)
 
   // The next two follow from those, in the simpler forms that callers' proofs use.
   claim every gap, is_cut in result {
-    if is_cut { deserves_cut(offsets, limit, gap) }
+    if is_cut { deserves_cut(offsets, allowance, gap) }
   }
 
   claim every last in 0..offsets.size {
     every first in 0..last {
-      if overflows(offsets, limit, first, last) {
+      if overflows(offsets, allowance, first, last) {
         any gap in first..last { result[gap] }
       }
     }
@@ -121,14 +121,14 @@ pub fn choose_cuts(offsets: [Distance], limit: Limit) -> List<Bool> {
   spec var start = 0  // Where that stretch starts.
 
   for gap in 0..is_cut.size {
-    invariant 0 <= start <= gap and (start == 0 or overflows(offsets, limit, start, gap))
+    invariant 0 <= start <= gap and (start == 0 or overflows(offsets, allowance, start, gap))
     invariant are_leaders(offsets, is_cut, candidates.items(), start, gap)
     invariant follow_cuts(candidates.items(), is_cut, gap)
     invariant after_last(candidates.items(), start) == gap
 
     // The cuts so far are all needed, and are enough for the stretches that have ended.
-    invariant are_needed(offsets, is_cut, limit)
-    invariant are_enough(offsets, is_cut, limit, gap)
+    invariant are_needed(offsets, is_cut, allowance)
+    invariant are_enough(offsets, is_cut, allowance, gap)
 
     // A tie goes to a gap that's already cut, or else to the later one, which keeps pieces full.
     gap_width = width(offsets, gap)
@@ -145,7 +145,7 @@ pub fn choose_cuts(offsets: [Distance], limit: Limit) -> List<Bool> {
     candidates.push_back(gap)
 
     // Drop the gaps that come before the shortest stretch that ends here and overflows.
-    while candidates.size > 1 and must_cut(offsets, limit, candidates[0] + 1, gap + 1) {
+    while candidates.size > 1 and must_cut(offsets, allowance, candidates[0] + 1, gap + 1) {
       decreases candidates.size
       invariant are_leaders(offsets, is_cut, candidates.items(), start, gap + 1)
       invariant candidates.size > 0 and after_last(candidates.items(), start) == gap + 1
@@ -155,13 +155,13 @@ pub fn choose_cuts(offsets: [Distance], limit: Limit) -> List<Bool> {
     }
 
     spec before = is_cut
-    if must_cut(offsets, limit, 0, gap + 1) {
+    if must_cut(offsets, allowance, 0, gap + 1) {
       is_cut[candidates[0]] = true
       proof cut_keeps_leaders(offsets, before, is_cut, candidates.items(), start, gap + 1)
 
       // The new cut is needed, and is enough for the stretches that end here.
-      proof cut_is_needed(offsets, before, is_cut, limit, candidates[0], start, gap + 1)
-      proof cut_is_enough(offsets, before, is_cut, limit, candidates[0], start, gap)
+      proof cut_is_needed(offsets, before, is_cut, allowance, candidates[0], start, gap + 1)
+      proof cut_is_enough(offsets, before, is_cut, allowance, candidates[0], start, gap)
     }
   }
 
@@ -169,14 +169,14 @@ pub fn choose_cuts(offsets: [Distance], limit: Limit) -> List<Bool> {
 }
 
 // Only one choice of cuts meets the claims of `choose_cuts`, so they catch any other answer.
-pub proof fn cuts_are_unique(offsets: [Distance], limit: Limit, a: [Bool], b: [Bool]) {
+pub proof fn cuts_are_unique(offsets: [Distance], allowance: Allowance, a: [Bool], b: [Bool]) {
   require a.size == max(offsets.size - 1, 0), b.size == a.size
-  require are_needed(offsets, a, limit), are_enough(offsets, a, limit, a.size)
-  require are_needed(offsets, b, limit), are_enough(offsets, b, limit, b.size)
+  require are_needed(offsets, a, allowance), are_enough(offsets, a, allowance, a.size)
+  require are_needed(offsets, b, allowance), are_enough(offsets, b, allowance, b.size)
 
   claim a == b
 
-  first_cuts_agree(offsets, a, b, limit, a.size)
+  first_cuts_agree(offsets, a, b, allowance, a.size)
 }
 
 // True if these cuts leave no piece with more offsets than the capacity.
@@ -191,14 +191,14 @@ pub spec fn leave_room(cuts: [Bool], capacity: Int) -> Bool {
 }
 
 // The cuts that are right with no capacity are right for any that their pieces fit.
-pub proof fn cuts_ignore_ample_capacity(offsets: [Distance], cuts: [Bool], limit: Limit) {
-  spec uncapped = Limit { spread: limit.spread }
+pub proof fn cuts_ignore_ample_capacity(offsets: [Distance], cuts: [Bool], allowance: Allowance) {
+  spec uncapped = Allowance { spread: allowance.spread }
 
-  require offsets.is_sorted(), cuts.size == offsets.size - 1, leave_room(cuts, limit.capacity)
+  require offsets.is_sorted(), cuts.size == offsets.size - 1, leave_room(cuts, allowance.capacity)
   require are_needed(offsets, cuts, uncapped), are_enough(offsets, cuts, uncapped, cuts.size)
 
-  claim are_needed(offsets, cuts, limit)
-  claim are_enough(offsets, cuts, limit, cuts.size)
+  claim are_needed(offsets, cuts, allowance)
+  claim are_enough(offsets, cuts, allowance, cuts.size)
 
   prove every last in 0..offsets.size {
     every first in 0..last {

@@ -158,7 +158,7 @@ pub proof fn rows_ignore_ample_capacity<T: Ordered + Copy>(
     row_is_as_full_as_band(before[number], items, axis, number, tilt)
   }
 
-  bands.ignores_ample_capacity(centers, limit_of(tolerance, capacity))
+  bands.ignores_ample_capacity(centers, allowance_of(tolerance, capacity))
   prove every number, row in before { identical(after[number], row) } by {
     band_has_one_row(row, after[number], items, axis, number, tilt)
   }

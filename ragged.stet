@@ -11,7 +11,7 @@ part proofs/order, proofs/ragged, proofs/grid, proofs/laws
 part proofs/capacity, proofs/search, proofs/floats, proofs/values
 
 import ./bands { Bands, Position }
-import ./gaps { Distance, Limit, unlimited }
+import ./gaps { Distance, Allowance, unlimited }
 
 // How far apart the centers in one row or column may be.
 pub type Tolerance = Int where it >= 0
@@ -229,11 +229,11 @@ fn settle(centers: [Position], tolerance: Tolerance, capacity: Capacity = unlimi
   claim never panics
   claim terminates
 
-  Bands.new(centers, limit_of(tolerance, capacity))
+  Bands.new(centers, allowance_of(tolerance, capacity))
 }
 
-fn limit_of(tolerance: Tolerance, capacity: Capacity) -> Limit {
-  Limit { spread: steps_per_unit * i128(tolerance), capacity }
+fn allowance_of(tolerance: Tolerance, capacity: Capacity) -> Allowance {
+  Allowance { spread: steps_per_unit * i128(tolerance), capacity }
 }
 
 // True if an extent, moved to this center in this band, reaches past a center in another band.

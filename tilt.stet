@@ -5,20 +5,22 @@ part of ragged
 // How far a line falls for each 1,000 units to the right. A negative tilt rises.
 pub type Tilt = Int where -200 <= it <= 200
 
-// A center can be halfway between two units, and a tilt moves it by thousandths of that. So
-// positions are counted in steps this small, and nothing is rounded.
-const steps_per_unit = 2000
+// A center is a whole number of half units, and a tilt moves it by thousandths of those. So
+// positions are counted in steps this small, and nothing is rounded. A tilt of 1 then moves a
+// center by one step for each half unit along the other axis.
+const steps_per_half_unit = 1000
+const steps_per_unit = 2 * steps_per_half_unit
 
 fn Item.center_x(self, tilt: Tilt) -> Position {
   claim result == straight_x(self, tilt)
 
-  1000 * @x.twice_center() + i128(tilt) * @y.twice_center()
+  steps_per_half_unit * @x.twice_center() + i128(tilt) * @y.twice_center()
 }
 
 fn Item.center_y(self, tilt: Tilt) -> Position {
   claim result == straight_y(self, tilt)
 
-  1000 * @y.twice_center() - i128(tilt) * @x.twice_center()
+  steps_per_half_unit * @y.twice_center() - i128(tilt) * @x.twice_center()
 }
 
 fn centers_x<T>(items: [Item<T>], tilt: Tilt) -> List<Position> {
@@ -29,13 +31,15 @@ fn centers_y<T>(items: [Item<T>], tilt: Tilt) -> List<Position> {
   items.map(item => item.center_y(tilt))
 }
 
+// The center, in half units.
 fn Extent.twice_center(self) -> i128 { i128(@start) + @end }
 
 // The steps from an extent's center to either end, which are the same at any tilt.
-fn Extent.reach(self) -> Distance { 1000 * (i128(@end) - @start) }
+fn Extent.reach(self) -> Distance { steps_per_half_unit * (i128(@end) - @start) }
 
 // The terms that the claims use. In steps, a center (x, y) counts as being at
-// (x + tilt × y / 1000, y − tilt × x / 1000).
+// (x + tilt × y / 1000, y − tilt × x / 1000). The 2,000 steps in a unit and the 1,000 in a half
+// unit are written out, so that a slip in the code's constants can't change the claims too.
 
 spec fn straight_x<T>(item: Item<T>, tilt: Int) -> Int {
   1000 * (item.x.start + item.x.end) + tilt * (item.y.start + item.y.end)

@@ -61,10 +61,10 @@ pub proof fn overrun_is_exact(
   }
 }
 
-pub proof fn ignores_order(centers: [Position], shuffled: [Position], limit: Limit) {
+pub proof fn ignores_order(centers: [Position], shuffled: [Position], allowance: Allowance) {
   require is_permutation(shuffled, centers), centers.size <= Size.max_items()
 
-  claim identical(Bands.new(shuffled, limit), Bands.new(centers, limit))
+  claim identical(Bands.new(shuffled, allowance), Bands.new(centers, allowance))
 
   prove identical(shuffled.sorted(), centers.sorted())
 }
@@ -75,11 +75,16 @@ pub spec fn Bands.is_shifted_to(self, moved: Bands, shift: Int) -> Bool {
 
 // `Bands.new` isn't proved to return, and the steps need both calls to. They may suppose so because
 // the one claim always makes both. With more claims here, an importer's proof got stuck.
-pub proof fn follows_shift(centers: [Position], moved: [Position], shift: i128, limit: Limit) {
+pub proof fn follows_shift(
+  centers: [Position],
+  moved: [Position],
+  shift: i128,
+  allowance: Allowance,
+) {
   require moved.size == centers.size, every at, center in centers { moved[at] == center + shift }
   require 0 < centers.size <= Size.max_items()
 
-  claim Bands.new(centers, limit).is_shifted_to(Bands.new(moved, limit), shift)
+  claim Bands.new(centers, allowance).is_shifted_to(Bands.new(moved, allowance), shift)
 
   sorting_follows_shift(centers, moved, shift)
   sorted = centers.sorted()
@@ -88,8 +93,8 @@ pub proof fn follows_shift(centers: [Position], moved: [Position], shift: i128, 
     sorted_moved.map(center => Distance(center - sorted_moved[0])),
     sorted.map(center => Distance(center - sorted[0])),
   )
-  prove identical(Bands.new(moved, limit).borders, Bands.new(centers, limit).borders)
-  prove Bands.new(moved, limit).origin == Bands.new(centers, limit).origin + shift
+  prove identical(Bands.new(moved, allowance).borders, Bands.new(centers, allowance).borders)
+  prove Bands.new(moved, allowance).origin == Bands.new(centers, allowance).origin + shift
 }
 
 proof fn sorting_follows_shift(centers: [Position], moved: [Position], shift: i128) {
@@ -114,29 +119,29 @@ pub spec fn count_within(places: [i128], low: Int, high: Int) -> Int {
   places.count(place => low <= place <= high)
 }
 
-// A group that fits the limit isn't split at a gap that's within the clear margin around it.
+// A group that fits the allowance isn't split at a gap that's within the clear margin around it.
 pub proof fn keeps_group(
   centers: [Position],
-  limit: Limit,
+  allowance: Allowance,
   low: Position,
   high: Position,
   margin: Distance,
   a: Position,
   b: Position,
 ) {
-  require high - low <= limit.spread, stands_apart(centers, low, high, margin)
-  require count_within(centers, low, high) <= limit.capacity
+  require high - low <= allowance.spread, stands_apart(centers, low, high, margin)
+  require count_within(centers, low, high) <= allowance.capacity
   require centers.has(a), centers.has(b), low <= a <= b <= high, b - a <= margin
 
-  claim Bands.new(centers, limit).index_of(a) == Bands.new(centers, limit).index_of(b)
+  claim Bands.new(centers, allowance).index_of(a) == Bands.new(centers, allowance).index_of(b)
 
-  bands = Bands.new(centers, limit)
+  bands = Bands.new(centers, allowance)
   sorted = centers.sorted()
   origin = sorted[0]
   offsets = sorted.map(center => Distance(center - origin))
-  prove bands.origin == origin and identical(bands.borders, find_borders(offsets, limit))
-  prove every border in bands.borders { is_deserved(border, offsets, limit) }
-  prove count_within(offsets, low - origin, high - origin) <= limit.capacity
+  prove bands.origin == origin and identical(bands.borders, find_borders(offsets, allowance))
+  prove every border in bands.borders { is_deserved(border, offsets, allowance) }
+  prove count_within(offsets, low - origin, high - origin) <= allowance.capacity
   prove every offset in offsets {
     low <= offset + origin <= high
       or offset + origin < low - margin
@@ -148,36 +153,36 @@ pub proof fn keeps_group(
 
     prove every gap in 0..offsets.size - 1 {
       if border.before == offsets[gap] and border.after == offsets[gap + 1] {
-        not gaps.deserves_cut(offsets, limit, gap)
+        not gaps.deserves_cut(offsets, allowance, gap)
       }
     } by {
-      spares_group(offsets, limit, low - origin, high - origin, margin, gap)
+      spares_group(offsets, allowance, low - origin, high - origin, margin, gap)
     }
   }
 }
 
 proof fn spares_group(
   offsets: [Distance],
-  limit: Limit,
+  allowance: Allowance,
   low: Int,
   high: Int,
   margin: Int,
   gap: Int,
 ) {
-  require offsets.is_sorted(), high - low <= limit.spread, 0 <= gap < offsets.size - 1
-  require count_within(offsets, low, high) <= limit.capacity
+  require offsets.is_sorted(), high - low <= allowance.spread, 0 <= gap < offsets.size - 1
+  require count_within(offsets, low, high) <= allowance.capacity
   require every offset in offsets {
     low <= offset <= high or offset < low - margin or offset > high + margin
   }
 
   require low <= offsets[gap] <= offsets[gap + 1] <= high, offsets[gap + 1] - offsets[gap] <= margin
 
-  claim not gaps.deserves_cut(offsets, limit, gap)
+  claim not gaps.deserves_cut(offsets, allowance, gap)
 
   prove every first in 0..offsets.size {
     every last in 0..offsets.size {
       if gaps.is_widest(offsets, gap, first, last) {
-        offsets[last] - offsets[first] <= limit.spread and last - first < limit.capacity
+        offsets[last] - offsets[first] <= allowance.spread and last - first < allowance.capacity
       }
     }
   } by {
@@ -256,12 +261,12 @@ proof fn borders_end_long_runs(
   bands: Bands,
   sorted: [Position],
   offsets: [Distance],
-  limit: Limit,
+  allowance: Allowance,
 ) {
   require are_offsets(offsets, sorted, bands.origin)
-  require divide_overflows(bands.borders, offsets, limit)
+  require divide_overflows(bands.borders, offsets, allowance)
 
-  claim long_runs_are_level(bands, sorted, limit.capacity)
+  claim long_runs_are_level(bands, sorted, allowance.capacity)
 }
 
 proof fn band_keeps_capacity(bands: Bands, sorted: [Position], capacity: Int, band: Int) {
@@ -304,27 +309,27 @@ proof fn count_is_within_span<T: Exact>(values: [T], first: Int, last: Int, pass
   count_join(values[..first] + values[first..last + 1], values[last + 1..], passes)
 }
 
-pub proof fn ignores_ample_capacity(centers: [Position], limit: Limit) {
+pub proof fn ignores_ample_capacity(centers: [Position], allowance: Allowance) {
   require centers.size <= Size.max_items()
 
-  spec uncapped = Limit { spread: limit.spread }
+  spec uncapped = Allowance { spread: allowance.spread }
   spec bands = Bands.new(centers, uncapped)
 
-  require every band in 0..bands.count { bands.size_of(band, centers) <= limit.capacity }
+  require every band in 0..bands.count { bands.size_of(band, centers) <= allowance.capacity }
 
-  claim identical(Bands.new(centers, limit), bands)
+  claim identical(Bands.new(centers, allowance), bands)
 
   if centers.size > 0 {
     sorted = centers.sorted()
     offsets = sorted.map(center => Distance(center - sorted[0]))
     prove identical(bands.borders, find_borders(offsets, uncapped))
-    prove identical(Bands.new(centers, limit).borders, find_borders(offsets, limit))
+    prove identical(Bands.new(centers, allowance).borders, find_borders(offsets, allowance))
     cuts = gaps.choose_cuts(offsets, uncapped)
-    prove every band in 0..=bands.borders.size { bands.size_of(band, sorted) <= limit.capacity }
+    prove every band in 0..=bands.borders.size { bands.size_of(band, sorted) <= allowance.capacity }
 
-    small_bands_leave_room(bands, sorted, offsets, cuts, limit.capacity)
-    gaps.cuts_ignore_ample_capacity(offsets, cuts, limit)
-    gaps.cuts_are_unique(offsets, limit, cuts, gaps.choose_cuts(offsets, limit))
+    small_bands_leave_room(bands, sorted, offsets, cuts, allowance.capacity)
+    gaps.cuts_ignore_ample_capacity(offsets, cuts, allowance)
+    gaps.cuts_are_unique(offsets, allowance, cuts, gaps.choose_cuts(offsets, allowance))
   }
 }
 

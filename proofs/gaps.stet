@@ -88,24 +88,24 @@ proof fn cut_is_needed(
   offsets: [Distance],
   before: [Bool],
   cuts: [Bool],
-  limit: Limit,
+  allowance: Allowance,
   cut: Int,
   start: Int,
   end: Int,
 ) {
-  require are_needed(offsets, before, limit), leads(offsets, before, cut, start, end)
-  require overflows(offsets, limit, start, end), cuts == before.with_item_at(cut, true)
+  require are_needed(offsets, before, allowance), leads(offsets, before, cut, start, end)
+  require overflows(offsets, allowance, start, end), cuts == before.with_item_at(cut, true)
   require every other, is_cut in before {
     if is_cut { other <= cut }
   }
 
-  claim are_needed(offsets, cuts, limit)
+  claim are_needed(offsets, cuts, allowance)
 
   // The earlier cuts are still needed, since no need depends on a later cut.
   prove every gap, is_cut in cuts {
-    if is_cut { needs_cut(offsets, cuts, limit, gap) }
+    if is_cut { needs_cut(offsets, cuts, allowance, gap) }
   } by {
-    need_ignores_later_cuts(offsets, before, cuts, limit, gap)
+    need_ignores_later_cuts(offsets, before, cuts, allowance, gap)
   }
 }
 
@@ -113,13 +113,13 @@ proof fn need_ignores_later_cuts(
   offsets: [Distance],
   before: [Bool],
   cuts: [Bool],
-  limit: Limit,
+  allowance: Allowance,
   gap: Int,
 ) {
-  require needs_cut(offsets, before, limit, gap), gap < cuts.size, cuts.size == before.size
+  require needs_cut(offsets, before, allowance, gap), gap < cuts.size, cuts.size == before.size
   require every other in 0..gap { cuts[other] == before[other] }
 
-  claim needs_cut(offsets, cuts, limit, gap)
+  claim needs_cut(offsets, cuts, allowance, gap)
 }
 
 // The new cut is a widest gap of each stretch that ends with this gap, unless an earlier cut is.
@@ -127,28 +127,29 @@ proof fn cut_is_enough(
   offsets: [Distance],
   before: [Bool],
   cuts: [Bool],
-  limit: Limit,
+  allowance: Allowance,
   cut: Int,
   start: Int,
   gap: Int,
 ) {
   require offsets.is_sorted(), is_widest(offsets, cut, start, gap + 1), gap < before.size
-  require overflows(offsets, limit, start, gap + 1), not overflows(offsets, limit, cut + 1, gap + 1)
-  require are_enough(offsets, before, limit, gap), cuts == before.with_item_at(cut, true)
+  require overflows(offsets, allowance, start, gap + 1),
+    not overflows(offsets, allowance, cut + 1, gap + 1)
+  require are_enough(offsets, before, allowance, gap), cuts == before.with_item_at(cut, true)
 
-  claim are_enough(offsets, cuts, limit, gap + 1)
+  claim are_enough(offsets, cuts, allowance, gap + 1)
 
   prove every first in 0..gap + 1 {
-    if overflows(offsets, limit, first, gap + 1) { cuts_widest(offsets, cuts, first, gap + 1) }
+    if overflows(offsets, allowance, first, gap + 1) { cuts_widest(offsets, cuts, first, gap + 1) }
   } by {
     prove first <= cut and cuts[cut]
-    prove if not overflows(offsets, limit, first, gap) {
+    prove if not overflows(offsets, allowance, first, gap) {
       is_widest(offsets, cut, first, gap + 1)
     } by {
-      dropped_gaps_are_no_wider(offsets, limit, first, start, gap)
+      dropped_gaps_are_no_wider(offsets, allowance, first, start, gap)
     }
 
-    prove if overflows(offsets, limit, first, gap) { cuts_widest(offsets, cuts, first, gap) }
+    prove if overflows(offsets, allowance, first, gap) { cuts_widest(offsets, cuts, first, gap) }
   }
 }
 
@@ -156,28 +157,35 @@ proof fn cut_is_enough(
 // those are no wider than this one. Either this gap makes up for their spread, or they have none.
 proof fn dropped_gaps_are_no_wider(
   offsets: [Distance],
-  limit: Limit,
+  allowance: Allowance,
   first: Size,
   start: Size,
   gap: Size,
 ) {
   require offsets.is_sorted(), first <= gap, start <= gap, gap + 1 < offsets.size
-  require not overflows(offsets, limit, first, gap), overflows(offsets, limit, start, gap + 1)
+  require not overflows(offsets, allowance, first, gap),
+    overflows(offsets, allowance, start, gap + 1)
 
   claim every other in first..start { not is_narrower(offsets, gap, other) }
 }
 
-proof fn first_cuts_agree(offsets: [Distance], a: [Bool], b: [Bool], limit: Limit, count: Int) {
+proof fn first_cuts_agree(
+  offsets: [Distance],
+  a: [Bool],
+  b: [Bool],
+  allowance: Allowance,
+  count: Int,
+) {
   require 0 <= count <= a.size, b.size == a.size
-  require are_needed(offsets, a, limit), are_enough(offsets, a, limit, a.size)
-  require are_needed(offsets, b, limit), are_enough(offsets, b, limit, b.size)
+  require are_needed(offsets, a, allowance), are_enough(offsets, a, allowance, a.size)
+  require are_needed(offsets, b, allowance), are_enough(offsets, b, allowance, b.size)
   decreases count
 
   claim every gap in 0..count { a[gap] == b[gap] }
 
   if count > 0 {
     last = count - 1
-    first_cuts_agree(offsets, a, b, limit, last)
+    first_cuts_agree(offsets, a, b, allowance, last)
   }
 }
 
@@ -185,43 +193,43 @@ proof fn first_cuts_agree(offsets: [Distance], a: [Bool], b: [Bool], limit: Limi
 proof fn widest_is_cut_too(
   offsets: [Distance],
   cuts: [Bool],
-  limit: Limit,
+  allowance: Allowance,
   cut: Int,
   first: Int,
   last: Int,
 ) {
   require offsets.is_sorted(), cuts.size == offsets.size - 1
-  require are_needed(offsets, cuts, limit), are_enough(offsets, cuts, limit, cuts.size)
+  require are_needed(offsets, cuts, allowance), are_enough(offsets, cuts, allowance, cuts.size)
   require 0 <= first <= cut < last < offsets.size, cuts[cut]
 
   claim cuts_widest(offsets, cuts, first, last)
 
   prove every from in 0..offsets.size {
     every to in 0..offsets.size {
-      if is_widest(offsets, cut, from, to) and overflows(offsets, limit, from, to) {
+      if is_widest(offsets, cut, from, to) and overflows(offsets, allowance, from, to) {
         cuts_widest(offsets, cuts, first, last)
       }
     }
   } by {
     // Join it to the stretch that needed the cut, which has no gap that's wider than the cut.
-    joined_stretch_is_cut(offsets, cuts, limit, min(first, from), from, to, max(last, to))
+    joined_stretch_is_cut(offsets, cuts, allowance, min(first, from), from, to, max(last, to))
   }
 }
 
 proof fn joined_stretch_is_cut(
   offsets: [Distance],
   cuts: [Bool],
-  limit: Limit,
+  allowance: Allowance,
   first: Int,
   from: Int,
   to: Int,
   last: Int,
 ) {
   require offsets.is_sorted(), cuts.size == offsets.size - 1
-  require are_enough(offsets, cuts, limit, cuts.size)
-  require 0 <= first <= from < to <= last < offsets.size, overflows(offsets, limit, from, to)
+  require are_enough(offsets, cuts, allowance, cuts.size)
+  require 0 <= first <= from < to <= last < offsets.size, overflows(offsets, allowance, from, to)
 
   claim cuts_widest(offsets, cuts, first, last)
 
-  prove overflows(offsets, limit, first, last)
+  prove overflows(offsets, allowance, first, last)
 }

@@ -16,7 +16,7 @@ proof fn settling_ignores_order<T: Copy>(
     settle(items.map(center), tolerance, capacity),
   )
 
-  bands.ignores_order(items.map(center), shuffled.map(center), limit_of(tolerance, capacity))
+  bands.ignores_order(items.map(center), shuffled.map(center), allowance_of(tolerance, capacity))
 }
 
 proof fn row_ignores_order<T: Ordered + Copy>(
@@ -71,7 +71,7 @@ proof fn settling_follows_shift(
   }
 
   if centers.size > 0 {
-    bands.follows_shift(centers, moved, shift, limit_of(tolerance, capacity))
+    bands.follows_shift(centers, moved, shift, allowance_of(tolerance, capacity))
   }
 }
 
@@ -338,7 +338,7 @@ proof fn settling_keeps_group(
 
   claim share_band(settle(centers, tolerance, capacity), a, b)
 
-  bands.keeps_group(centers, limit_of(tolerance, capacity), low, high, margin, a, b)
+  bands.keeps_group(centers, allowance_of(tolerance, capacity), low, high, margin, a, b)
 }
 
 spec fn share_band(axis: Bands, a: Position, b: Position) -> Bool {

@@ -243,10 +243,10 @@ proof fn pair_breaks_tie<T: Ordered + Copy>(a: Item<T>, b: Item<T>, tilt: Tilt) 
 
 // A move that's vertical once it's straightened still goes down if it did before.
 proof fn lower_stays_lower(dx: Int, dy: Int, tilt: Int) {
-  require 1000 * dx + tilt * dy == 0
+  require steps_per_half_unit * dx + tilt * dy == 0
 
   claim if dy == 0 { dx == 0 }
-  claim if dy > 0 { 1000 * dy - tilt * dx > 0 }
+  claim if dy > 0 { steps_per_half_unit * dy - tilt * dx > 0 }
 }
 
 proof fn flags_are_exact<T: Ordered + Copy>(

@@ -24,24 +24,24 @@ fn straighten(item: Item<Int>, tilt: Int) -> Straightened {
   }
 }
 
-fn fits(centers: [i128], limit: i128, capacity: Capacity?) -> Bool {
+fn fits(centers: [i128], tolerance: i128, capacity: Capacity?) -> Bool {
   is_too_full = capacity is some(most) and centers.size > most
-  centers[centers.size - 1] - centers[0] <= limit and not is_too_full
+  centers[centers.size - 1] - centers[0] <= tolerance and not is_too_full
 }
 
-fn split(centers: [i128], limit: i128, capacity: Capacity? = none) -> List<List<i128>> {
+fn split(centers: [i128], tolerance: i128, capacity: Capacity? = none) -> List<List<i128>> {
   if centers.is_empty() { return [] }
   are_level = centers.all(center => center == centers[0])
-  if are_level or fits(centers, limit, capacity) { return [copy centers] }
+  if are_level or fits(centers, tolerance, capacity) { return [copy centers] }
 
   var best = 1
   for at in 2..centers.size {
     gap = centers[at] - centers[at - 1]
     widest = centers[best] - centers[best - 1]
-    if gap > widest or (gap == widest and fits(centers[..at], limit, capacity)) { best = at }
+    if gap > widest or (gap == widest and fits(centers[..at], tolerance, capacity)) { best = at }
   }
 
-  split(centers[..best], limit, capacity) + split(centers[best..], limit, capacity)
+  split(centers[..best], tolerance, capacity) + split(centers[best..], tolerance, capacity)
 }
 
 fn band_of(bands: [List<i128>], span: Span) -> Int {
