@@ -62,18 +62,13 @@ pub proof fn capped_rows_ignore_shift<T: Ordered + Copy>(
   tilt: Tilt,
   capacity: Capacity,
 ) {
-  require moved.size == items.size, every at, item in items { is_shifted(item, moved[at], dx, dy) }
+  require are_shifted(items, moved, dx, dy)
 
   spec before = rows(items, tolerance, tilt, capacity)
   spec after = rows(moved, tolerance, tilt, capacity)
 
   claim after.size == before.size
-  claim every number, row in before {
-    after[number].size == row.size and every at, entry in row {
-      is_shifted(entry.item, after[number][at].item, dx, dy)
-        and after[number][at].straddles_rows == entry.straddles_rows
-    }
-  }
+  claim every number, row in before { is_shifted_row(row, after[number], dx, dy) }
 
   axis = settle(centers_y(items, tilt), tolerance, capacity)
   moved_axis = settle(centers_y(moved, tilt), tolerance, capacity)
@@ -94,7 +89,7 @@ pub proof fn capped_grid_ignores_shift<T: Ordered + Copy>(
   tilt: Tilt,
   capacity: Capacity,
 ) {
-  require moved.size == items.size, every at, item in items { is_shifted(item, moved[at], dx, dy) }
+  require are_shifted(items, moved, dx, dy)
 
   spec before = grid(items, row_tolerance, column_tolerance, tilt, capacity)
   spec after = grid(moved, row_tolerance, column_tolerance, tilt, capacity)
@@ -117,7 +112,32 @@ pub proof fn capped_grid_ignores_shift<T: Ordered + Copy>(
   }
 }
 
+spec fn is_shifted<T: Copy>(item: Item<T>, moved: Item<T>, dx: Int, dy: Int) -> Bool {
+  identical(moved.value, item.value)
+    and moved.x.start == item.x.start + dx
+    and moved.x.end == item.x.end + dx
+    and moved.y.start == item.y.start + dy
+    and moved.y.end == item.y.end + dy
+}
+
+spec fn are_shifted<T: Copy>(items: [Item<T>], moved: [Item<T>], dx: Int, dy: Int) -> Bool {
+  moved.size == items.size and every at, item in items { is_shifted(item, moved[at], dx, dy) }
+}
+
 // True if the two rows differ only in that each entry's item is shifted.
+spec fn is_shifted_row<T: Copy>(
+  row: [RowEntry<T>],
+  moved: [RowEntry<T>],
+  dx: Int,
+  dy: Int,
+) -> Bool {
+  moved.size == row.size and every at, entry in row {
+    is_shifted(entry.item, moved[at].item, dx, dy)
+      and moved[at].straddles_rows == entry.straddles_rows
+  }
+}
+
+// The same for a grid's rows, with their columns and all their flags.
 spec fn is_shifted_grid_row<T: Copy>(
   row: [GridEntry<T>],
   moved: [GridEntry<T>],
@@ -128,14 +148,6 @@ spec fn is_shifted_grid_row<T: Copy>(
     is_shifted(entry.item, moved[at].item, dx, dy)
       and identical(GridEntry { ..moved[at], item: entry.item }, entry)
   }
-}
-
-spec fn is_shifted<T: Copy>(item: Item<T>, moved: Item<T>, dx: Int, dy: Int) -> Bool {
-  identical(moved.value, item.value)
-    and moved.x.start == item.x.start + dx
-    and moved.x.end == item.x.end + dx
-    and moved.y.start == item.y.start + dy
-    and moved.y.end == item.y.end + dy
 }
 
 // A capacity changes nothing if none of the rows that are made without it has more items than that.

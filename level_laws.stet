@@ -38,18 +38,13 @@ pub proof fn rows_ignore_shift<T: Ordered + Copy>(
   dy: i128,
   tolerance: Tolerance,
 ) {
-  require moved.size == items.size, every at, item in items { is_shifted(item, moved[at], dx, dy) }
+  require are_shifted(items, moved, dx, dy)
 
   spec before = rows(items, tolerance)
   spec after = rows(moved, tolerance)
 
   claim after.size == before.size
-  claim every number, row in before {
-    after[number].size == row.size and every at, entry in row {
-      is_shifted(entry.item, after[number][at].item, dx, dy)
-        and after[number][at].straddles_rows == entry.straddles_rows
-    }
-  }
+  claim every number, row in before { is_shifted_row(row, after[number], dx, dy) }
 
   tilted_rows_ignore_shift(items, moved, dx, dy, tolerance, 0)
 }
@@ -62,7 +57,7 @@ pub proof fn grid_ignores_shift<T: Ordered + Copy>(
   row_tolerance: Tolerance,
   column_tolerance: Tolerance,
 ) {
-  require moved.size == items.size, every at, item in items { is_shifted(item, moved[at], dx, dy) }
+  require are_shifted(items, moved, dx, dy)
 
   spec before = grid(items, row_tolerance, column_tolerance)
   spec after = grid(moved, row_tolerance, column_tolerance)

@@ -54,7 +54,7 @@ pub proof fn found_tilt_ignores_shift<T: Copy>(
   tolerance: Tolerance,
   limit: TiltLimit,
 ) {
-  require moved.size == items.size, every at, item in items { is_shifted(item, moved[at], dx, dy) }
+  require are_shifted(items, moved, dx, dy)
 
   spec before = find_tilt(items, tolerance, limit)
   spec after = find_tilt(moved, tolerance, limit)

@@ -41,18 +41,13 @@ pub proof fn tilted_rows_ignore_shift<T: Ordered + Copy>(
   tolerance: Tolerance,
   tilt: Tilt,
 ) {
-  require moved.size == items.size, every at, item in items { is_shifted(item, moved[at], dx, dy) }
+  require are_shifted(items, moved, dx, dy)
 
   spec before = rows(items, tolerance, tilt)
   spec after = rows(moved, tolerance, tilt)
 
   claim after.size == before.size
-  claim every number, row in before {
-    after[number].size == row.size and every at, entry in row {
-      is_shifted(entry.item, after[number][at].item, dx, dy)
-        and after[number][at].straddles_rows == entry.straddles_rows
-    }
-  }
+  claim every number, row in before { is_shifted_row(row, after[number], dx, dy) }
 
   capped_rows_ignore_shift(items, moved, dx, dy, tolerance, tilt, unlimited)
 }
@@ -66,7 +61,7 @@ pub proof fn tilted_grid_ignores_shift<T: Ordered + Copy>(
   column_tolerance: Tolerance,
   tilt: Tilt,
 ) {
-  require moved.size == items.size, every at, item in items { is_shifted(item, moved[at], dx, dy) }
+  require are_shifted(items, moved, dx, dy)
 
   spec before = grid(items, row_tolerance, column_tolerance, tilt)
   spec after = grid(moved, row_tolerance, column_tolerance, tilt)

@@ -84,8 +84,7 @@ proof fn row_bands_follow_shift<T: Copy>(
   tilt: Tilt,
   capacity: Capacity,
 ) {
-  require moved.size == items.size, items.size <= Size.max_items()
-  require every at, item in items { is_shifted(item, moved[at], dx, dy) }
+  require are_shifted(items, moved, dx, dy), items.size <= Size.max_items()
 
   spec axis = settle(centers_y(items, tilt), tolerance, capacity)
   spec moved_axis = settle(centers_y(moved, tilt), tolerance, capacity)
@@ -107,8 +106,7 @@ proof fn column_bands_follow_shift<T: Copy>(
   tolerance: Tolerance,
   tilt: Tilt,
 ) {
-  require moved.size == items.size, items.size <= Size.max_items()
-  require every at, item in items { is_shifted(item, moved[at], dx, dy) }
+  require are_shifted(items, moved, dx, dy), items.size <= Size.max_items()
 
   spec axis = settle(centers_x(items, tilt), tolerance)
   spec moved_axis = settle(centers_x(moved, tilt), tolerance)
@@ -126,18 +124,6 @@ proof fn column_bands_follow_shift<T: Copy>(
     tolerance,
     unlimited,
   )
-}
-
-spec fn is_shifted_row<T: Copy>(
-  row: [RowEntry<T>],
-  moved: [RowEntry<T>],
-  dx: Int,
-  dy: Int,
-) -> Bool {
-  moved.size == row.size and every at, entry in row {
-    is_shifted(entry.item, moved[at].item, dx, dy)
-      and moved[at].straddles_rows == entry.straddles_rows
-  }
 }
 
 // Moves an item, or leaves it alone if that would take it out of Int's range.
@@ -169,7 +155,7 @@ proof fn row_follows_shift<T: Ordered + Copy>(
   number: Int,
   tilt: Tilt,
 ) {
-  require moved.size == items.size, every at, item in items { is_shifted(item, moved[at], dx, dy) }
+  require are_shifted(items, moved, dx, dy)
   require every at, item in items {
     agree(axis, item.center_y(tilt), moved_axis, moved[at].center_y(tilt), item.y)
   }
@@ -248,7 +234,7 @@ proof fn order_follows_shift<T: Ordered + Copy>(
   dy: Int,
   tilt: Tilt,
 ) {
-  require moved.size == items.size, every at, item in items { is_shifted(item, moved[at], dx, dy) }
+  require are_shifted(items, moved, dx, dy)
   require is_in_order(items, tilt)
 
   claim is_in_order(moved, tilt)
@@ -310,7 +296,7 @@ proof fn columns_follow_shift<T: Copy>(
   dy: Int,
   tilt: Tilt,
 ) {
-  require moved.size == items.size, every at, item in items { is_shifted(item, moved[at], dx, dy) }
+  require are_shifted(items, moved, dx, dy)
   require every at, item in items {
     agree(axis, item.center_x(tilt), moved_axis, moved[at].center_x(tilt), item.x)
   }

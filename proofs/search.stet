@@ -23,8 +23,7 @@ proof fn rank_ignores_shift<T: Copy>(
   tolerance: Tolerance,
   tilt: Tilt,
 ) {
-  require moved.size == items.size, items.size <= Size.max_items()
-  require every at, item in items { is_shifted(item, moved[at], dx, dy) }
+  require are_shifted(items, moved, dx, dy), items.size <= Size.max_items()
 
   claim rank(moved, tolerance, tilt) == rank(items, tolerance, tilt)
 
