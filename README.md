@@ -201,8 +201,8 @@ one center to the next: downward for rows, and across for columns.
 - `rows`, `grid` and `find_tilt` always finish, and neither they nor `cell` can panic, given enough memory.
   The mistakes under "What's checked at run time" do panic, in your code, before the call starts.
 
-Your own proofs can cite the `pub` laws in laws.stet, tilted_laws.stet, level_laws.stet and
-search_laws.stet, which are then proved again for your type of value. The laws that a shuffle leaves the
+Your own proofs can cite the `pub` laws in laws/,
+which are then proved again for your type of value. The laws that a shuffle leaves the
 rows or the grid unchanged are refused if that type holds a float, and may be refused if it holds a list.
 
 ## What's only tested

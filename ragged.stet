@@ -6,8 +6,9 @@
 
 pub module
 
-part tilt, search, order, laws, tilted_laws, level_laws, search_laws, floats
-part proofs/order, proofs/ragged, proofs/grid, proofs/laws
+part tilt, search, order
+part laws/shuffle, laws/shift, laws/groups, laws/capacity, laws/search, laws/floats
+part proofs/order, proofs/ragged, proofs/grid, proofs/shuffle, proofs/shift, proofs/groups
 part proofs/capacity, proofs/search, proofs/floats, proofs/values
 
 import ./bands { Bands, Position }
@@ -100,7 +101,7 @@ pub fn rows<T: Ordered + Copy>(
     }
   }
 
-  // The rules in laws.stet follow from these.
+  // The laws in laws/ follow from these.
   spec axis = settle(centers_y(items, tilt), tolerance, capacity)
   claim settle(centers_y(items, tilt), tolerance, capacity) returns _
   claim result.size == axis.count and are_rows(result, items, axis, tilt)
@@ -160,7 +161,7 @@ pub fn grid<T: Ordered + Copy>(
     }
   }
 
-  // The rules in laws.stet follow from these.
+  // The laws in laws/ follow from these.
   spec axis = settle(centers_x(items, tilt), column_tolerance)
   claim settle(centers_x(items, tilt), column_tolerance) returns _
   claim result.column_count == axis.count

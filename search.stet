@@ -15,7 +15,7 @@ pub fn find_tilt<T>(items: [Item<T>], tolerance: Tolerance, limit: TiltLimit) ->
   claim terminates
   claim -limit <= result <= limit
 
-  // The rules in search_laws.stet follow from this.
+  // The laws in laws/search.stet follow from this.
   claim every tilt in -limit..=limit { is_no_worse(items, tolerance, result, tilt) }
 
   var best: Tilt = limit, best_rank = rank(items, tolerance, limit)

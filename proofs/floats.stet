@@ -1,4 +1,4 @@
-// The steps behind the rules in floats.stet.
+// The steps behind laws/floats.stet.
 
 part of ragged
 

@@ -1,4 +1,4 @@
-// The steps behind the rules in search_laws.stet.
+// The steps behind laws/search.stet.
 
 part of ragged
 

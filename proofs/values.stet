@@ -30,7 +30,7 @@ internal proof fn use_text(entry: GridEntry<Text>) {
 internal proof fn use_floats(entry: GridEntry<F64>) {
   claim grid([entry.item], 0, 0).cell(-1, 0).is_empty()
 
-  // Floats have their own law about shuffles, in floats.stet.
+  // Floats have their own law about shuffles, in laws/floats.stet.
   use_laws(entry)
 }
 

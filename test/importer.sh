@@ -12,8 +12,9 @@ cd "$project/reader"
 stet add "$package" local/ragged
 cp "$package/test/importer/main.stet" src/main.stet
 
-for law in $(sed -n 's/^pub proof fn \([a-z_]*\).*/\1/p' "$package"/*laws.stet); do
-  grep -q "ragged\.$law(" src/main.stet || { echo "This script has to use $law."; exit 1; }
+laws=$(sed -n 's/^pub proof fn \([a-z_]*\).*/\1/p' "$package"/laws/*.stet)
+for law in $laws; do
+  grep -q "ragged\.$law(" src/main.stet || { echo "The importer has to cite $law."; exit 1; }
 done
 
 stet prove

@@ -1,4 +1,4 @@
-// The rules for values that are floats, which can be equal without being the same, or be NaN.
+// The laws for values that are floats, which can be equal without being the same, or be NaN.
 
 part of ragged
 

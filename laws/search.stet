@@ -1,4 +1,4 @@
-// The rules about the tilt that's found.
+// The laws about the tilt that's found.
 
 part of ragged
 
