@@ -104,21 +104,3 @@ fn shares_spot<T>(placed: [Marked<T>], at: Size) -> Bool {
 }
 
 fn holds_nan<T: Equal>(value: T) -> Bool { value != value }
-
-// The order that the two sorts give. As code, it would read a large value for each comparison.
-spec fn reads_before<T: Ordered + Copy>(a: Item<T>, b: Item<T>, tilt: Tilt) -> Bool {
-  if a.x != b.x or a.y != b.y { return sits_before(a, b, tilt) }
-  a.value == a.value and (b.value != b.value or a.value < b.value)
-}
-
-spec fn is_in_order<T: Ordered + Copy>(items: [Item<T>], tilt: Tilt) -> Bool {
-  items.sorted((a, b) => reads_before(a, b, tilt))
-}
-
-spec fn keeps_reading_ties<T: Ordered + Copy>(
-  items: [Item<T>],
-  given: [Item<T>],
-  tilt: Tilt,
-) -> Bool {
-  keeps_ties(items, given, (a, b) => reads_before(a, b, tilt))
-}

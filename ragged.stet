@@ -3,12 +3,16 @@
 //
 // A comparison that treats near positions as equal contradicts itself: a may be near b, and b near
 // c, while a isn't near c. Bands don't, since each item is given exactly one.
+//
+// The public calls are here, except for `find_tilt`, which is in search.stet. The terms that their
+// claims use are defined in terms/.
 
 pub module
 
-part tilt, search, order
+part tilt, axes, order, search
+part terms/centers, terms/rows, terms/grid, terms/axes, terms/order
 part laws/shuffle, laws/shift, laws/groups, laws/capacity, laws/search, laws/floats
-part proofs/order, proofs/ragged, proofs/grid, proofs/shuffle, proofs/shift, proofs/groups
+part proofs/order, proofs/rows, proofs/grid, proofs/shuffle, proofs/shift, proofs/groups
 part proofs/capacity, proofs/search, proofs/floats, proofs/values
 
 import ./bands { Bands, Position }
@@ -190,28 +194,6 @@ pub fn grid<T: Ordered + Copy>(
   Grid { rows: gridded, column_count: column_bands.count }
 }
 
-fn add_columns<T: Copy>(row: [RowEntry<T>], column_bands: Bands, tilt: Tilt) -> List<GridEntry<T>> {
-  claim has_same_items(result, row)
-  claim every entry in result { is_placed_by(entry, column_bands, tilt) }
-  claim if reads_left_to_right(row, tilt) { columns_ascend(result) and flags_shared_cells(result) }
-
-  columns = row.map(entry => column_bands.index_of(entry.item.center_x(tilt)))
-
-  List.filled_by(row.size, at => GridEntry {
-    item: row[at].item,
-    column: columns[at],
-    straddles_rows: row[at].straddles_rows,
-    straddles_columns: overruns(
-      row[at].item.center_x(tilt),
-      row[at].item.x,
-      column_bands,
-      columns[at],
-    ),
-    // The row is in order, so the items of one cell are next to each other.
-    shares_cell: columns.get(at - 1) == columns[at] or columns.get(at + 1) == columns[at],
-  })
-}
-
 // Returns the entries in one cell, from left to right. A cell outside the grid has none.
 pub fn Grid.cell(self, row: Int, column: Int) -> [GridEntry<T>] {
   claim never panics
@@ -223,121 +205,4 @@ pub fn Grid.cell(self, row: Int, column: Int) -> [GridEntry<T>] {
   entries = @rows.get(row) else return []
   first = entries.partition_point(entry => entry.column < column)
   entries[first..entries.partition_point(entry => entry.column <= column)]
-}
-
-fn settle(centers: [Position], tolerance: Tolerance, capacity: Capacity = unlimited) -> Bands {
-  // An importer's proofs can't just suppose that this returns.
-  claim never panics
-  claim terminates
-
-  Bands.new(centers, allowance_of(tolerance, capacity))
-}
-
-fn allowance_of(tolerance: Tolerance, capacity: Capacity) -> Allowance {
-  Allowance { spread: steps_per_unit * i128(tolerance), capacity }
-}
-
-// True if an extent, moved to this center in this band, reaches past a center in another band.
-fn overruns(center: Position, extent: Extent, axis: Bands, band: Size) -> Bool {
-  axis.is_overrun(band, center - extent.reach(), center + extent.reach())
-}
-
-// The terms that the claims use.
-
-spec fn straddles(center: Position, extent: Extent, axis: Bands) -> Bool {
-  axis.is_overrun(axis.index_of(center), center - extent.reach(), center + extent.reach())
-}
-
-spec fn length(extent: Extent) -> Int { extent.end - extent.start }
-
-// True if a point that's this many steps from an extent's center is strictly inside it.
-spec fn reaches_past(extent: Extent, offset: Int) -> Bool {
-  -in_steps(length(extent)) < 2 * offset < in_steps(length(extent))
-}
-
-spec fn items_of<T: Copy>(row: [RowEntry<T>]) -> List<Item<T>> { row.map(entry => entry.item) }
-
-spec fn is_level<T: Copy>(row: [RowEntry<T>], tilt: Tilt) -> Bool {
-  every a in row {
-    every b in row { straight_y(a.item, tilt) == straight_y(b.item, tilt) }
-  }
-}
-
-spec fn reads_left_to_right<T: Copy>(row: [RowEntry<T>], tilt: Tilt) -> Bool {
-  every right in 0..row.size {
-    every left in 0..right {
-      straight_x(row[left].item, tilt) <= straight_x(row[right].item, tilt)
-    }
-  }
-}
-
-spec fn breaks_ties<T: Ordered + Copy>(row: [RowEntry<T>], tilt: Tilt) -> Bool {
-  every right in 0..row.size {
-    every left in 0..right { breaks_tie(row[left].item, row[right].item, tilt) }
-  }
-}
-
-// True if items whose centers have the same x go by the higher center, then the wider, then the
-// taller, and then the lesser value. One that holds a NaN, and so isn't equal to itself, goes last.
-spec fn breaks_tie<T: Ordered + Copy>(a: Item<T>, b: Item<T>, tilt: Tilt) -> Bool {
-  if a.x == b.x and a.y == b.y {
-    b.value != b.value or (a.value == a.value and not (b.value < a.value))
-  } else if straight_x(a, tilt) == straight_x(b, tilt) {
-    (straight_y(a, tilt), -length(a.x), -length(a.y))
-      < (straight_y(b, tilt), -length(b.x), -length(b.y))
-  }
-}
-
-spec fn has_same_items<T: Copy>(row: [GridEntry<T>], plain: [RowEntry<T>]) -> Bool {
-  row.size == plain.size and every at, entry in row {
-    identical(entry.item, plain[at].item) and entry.straddles_rows == plain[at].straddles_rows
-  }
-}
-
-spec fn columns_ascend<T>(row: [GridEntry<T>]) -> Bool {
-  every right in 0..row.size {
-    every left in 0..right { row[left].column <= row[right].column }
-  }
-}
-
-spec fn flags_shared_cells<T: Copy>(row: [GridEntry<T>]) -> Bool {
-  every at, entry in row {
-    entry.shares_cell
-      == any other in 0..row.size { other != at and row[other].column == entry.column }
-  }
-}
-
-spec fn is_used<T: Copy>(gridded: [List<GridEntry<T>>], column: Int) -> Bool {
-  any row in gridded {
-    any entry in row { entry.column == column }
-  }
-}
-
-spec fn reaches_another_column<T: Copy>(
-  entry: GridEntry<T>,
-  gridded: [List<GridEntry<T>>],
-  tilt: Tilt,
-) -> Bool {
-  any row in gridded {
-    any other in row {
-      other.column != entry.column
-        and reaches_past(entry.item.x, straight_x(other.item, tilt) - straight_x(entry.item, tilt))
-    }
-  }
-}
-
-// True if, across two rows, each column fits the tolerance and is left of the columns after it.
-spec fn line_up<T: Copy>(
-  row: [GridEntry<T>],
-  other: [GridEntry<T>],
-  tolerance: Int,
-  tilt: Tilt,
-) -> Bool {
-  every a in row {
-    every b in other {
-      distance = straight_x(b.item, tilt) - straight_x(a.item, tilt)
-      (a.column != b.column or distance <= in_steps(tolerance))
-        and (a.column >= b.column or distance > 0)
-    }
-  }
 }

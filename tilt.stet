@@ -36,17 +36,3 @@ fn Extent.twice_center(self) -> i128 { i128(@start) + @end }
 
 // The steps from an extent's center to either end, which are the same at any tilt.
 fn Extent.reach(self) -> Distance { steps_per_half_unit * (i128(@end) - @start) }
-
-// The terms that the claims use. In steps, a center (x, y) counts as being at
-// (x + tilt × y / 1000, y − tilt × x / 1000). The 2,000 steps in a unit and the 1,000 in a half
-// unit are written out, so that a slip in the code's constants can't change the claims too.
-
-spec fn straight_x<T>(item: Item<T>, tilt: Int) -> Int {
-  1000 * (item.x.start + item.x.end) + tilt * (item.y.start + item.y.end)
-}
-
-spec fn straight_y<T>(item: Item<T>, tilt: Int) -> Int {
-  1000 * (item.y.start + item.y.end) - tilt * (item.x.start + item.x.end)
-}
-
-spec fn in_steps(units: Int) -> Int { 2000 * units }

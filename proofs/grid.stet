@@ -28,23 +28,6 @@ proof fn items_are_entries<T: Copy>(
   claim shows_all(gridded, items)
 }
 
-// True if the entry's column and its flag for straddling columns come from these bands.
-spec fn is_placed_by<T: Copy>(entry: GridEntry<T>, axis: Bands, tilt: Tilt) -> Bool {
-  entry.column == axis.index_of(entry.item.center_x(tilt))
-    and entry.straddles_columns == straddles(entry.item.center_x(tilt), entry.item.x, axis)
-}
-
-spec fn has_columns<T: Copy>(
-  row: [GridEntry<T>],
-  items: [Item<T>],
-  axis: Bands,
-  tilt: Tilt,
-) -> Bool {
-  every entry in row {
-    is_placed_by(entry, axis, tilt) and any item in items { identical(item, entry.item) }
-  }
-}
-
 proof fn rows_line_up<T: Copy>(
   row: [GridEntry<T>],
   other: [GridEntry<T>],

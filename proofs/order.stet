@@ -2,17 +2,6 @@
 
 part of ragged
 
-spec fn unmarked<T: Copy>(marked: [Marked<T>]) -> List<Item<T>> { marked.map(mark => mark.item) }
-
-// True if the marks put any two of these items in the right order.
-spec fn are_marked_well<T: Ordered + Copy>(marked: [Marked<T>], tilt: Tilt) -> Bool {
-  every a in marked {
-    every b in marked {
-      goes_before(a, b, tilt) == reads_before(a.item, b.item, tilt)
-    }
-  }
-}
-
 // An item that's alone at its spot needs no mark.
 proof fn marks_are_enough<T: Ordered + Copy>(marked: [Marked<T>], tilt: Tilt) {
   require unmarked(marked).sorted((a, b) => sits_before(a, b, tilt))
@@ -43,26 +32,6 @@ proof fn marks_give_order<T: Ordered + Copy>(sorted: [Marked<T>], marked: [Marke
     is_permutation(sorted, marked)
 
   claim is_in_order(unmarked(sorted), tilt)
-}
-
-spec fn sources_of<T: Copy>(marked: [Marked<T>]) -> List<Int> { marked.map(mark => mark.source) }
-
-spec fn read_as_tied<T: Ordered + Copy>(item: Item<T>, other: Item<T>, tilt: Tilt) -> Bool {
-  are_tied(item, other, (a, b) => reads_before(a, b, tilt))
-}
-
-// True if these are the row's items, and those that tie haven't changed places.
-spec fn follow_input<T: Ordered + Copy>(marked: [Marked<T>], row: [Item<T>], tilt: Tilt) -> Bool {
-  is_permutation(sources_of(marked), range_list(0, row.size))
-    and (every mark in marked {
-      0 <= mark.source < row.size and identical(mark.item, row[mark.source])
-    })
-    and every right in 0..marked.size {
-      every left in 0..right {
-        marked[left].source < marked[right].source
-          or not read_as_tied(marked[left].item, marked[right].item, tilt)
-      }
-    }
 }
 
 proof fn sort_follows_input<T: Ordered + Copy>(

@@ -1,45 +1,6 @@
-// The steps from what's known of bands to what's claimed of rows and grids.
+// The steps from what's known of bands to what's claimed of rows.
 
 part of ragged
-
-spec fn in_band<T: Copy>(items: [Item<T>], axis: Bands, number: Int, tilt: Tilt) -> List<Item<T>> {
-  items.filter(item => axis.index_of(item.center_y(tilt)) == number)
-}
-
-// True if the row is the items of one band, in reading order and with their flags.
-spec fn is_row<T: Ordered + Copy>(
-  row: [RowEntry<T>],
-  items: [Item<T>],
-  axis: Bands,
-  number: Int,
-  tilt: Tilt,
-) -> Bool {
-  is_permutation(items_of(row), in_band(items, axis, number, tilt))
-    and is_in_order(items_of(row), tilt)
-    and every entry in row {
-      entry.straddles_rows == straddles(entry.item.center_y(tilt), entry.item.y, axis)
-    }
-}
-
-// True if the row's items that tie are still in the input's order.
-spec fn is_stable<T: Ordered + Copy>(
-  row: [RowEntry<T>],
-  items: [Item<T>],
-  axis: Bands,
-  number: Int,
-  tilt: Tilt,
-) -> Bool {
-  keeps_reading_ties(items_of(row), in_band(items, axis, number, tilt), tilt)
-}
-
-spec fn are_rows<T: Ordered + Copy>(
-  found: [List<RowEntry<T>>],
-  items: [Item<T>],
-  axis: Bands,
-  tilt: Tilt,
-) -> Bool {
-  every number, row in found { is_row(row, items, axis, number, tilt) }
-}
 
 proof fn none_is_lost<T: Ordered + Copy>(
   found: [List<RowEntry<T>>],
