@@ -14,6 +14,23 @@ fn allowance_of(tolerance: Tolerance, capacity: Capacity) -> Allowance {
   Allowance { spread: steps_per_unit * i128(tolerance), capacity }
 }
 
+// Returns the items of each band, in the order that they were given.
+fn group_by_row<T: Copy>(items: [Item<T>], row_bands: Bands, tilt: Tilt) -> List<List<Item<T>>> {
+  claim result.size == row_bands.count
+  claim every number, row in result { identical(row, in_band(items, row_bands, number, tilt)) }
+
+  var members = List.filled(row_bands.count, List<Item<T>>())
+  for at, item in items {
+    invariant every number, row in members {
+      identical(row, in_band(items[..at], row_bands, number, tilt))
+    }
+
+    members[row_bands.index_of(item.center_y(tilt))].push(item)
+  }
+
+  members
+}
+
 fn add_columns<T: Copy>(row: [RowEntry<T>], column_bands: Bands, tilt: Tilt) -> List<GridEntry<T>> {
   claim has_same_items(result, row)
   claim every entry in result { is_placed_by(entry, column_bands, tilt) }

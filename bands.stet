@@ -2,7 +2,7 @@
 
 part proofs/bands
 
-import ./gaps { Distance, Allowance }
+import ./gaps { Allowance, Distance }
 
 // A place on an axis, in steps so small that a straightened center is always a whole number.
 pub type Position = i128 where -(1 << 75) <= it < 1 << 75

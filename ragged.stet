@@ -16,7 +16,7 @@ part proofs/order, proofs/rows, proofs/grid, proofs/shuffle, proofs/shift, proof
 part proofs/capacity, proofs/search, proofs/floats, proofs/values
 
 import ./bands { Bands, Position }
-import ./gaps { Distance, Allowance, unlimited }
+import ./gaps { Allowance, Distance, unlimited }
 
 // How far apart the centers in one row or column may be.
 pub type Tolerance = Int where it >= 0
@@ -71,37 +71,16 @@ pub fn rows<T: Ordered + Copy>(
   // Each item comes back exactly once.
   claim is_permutation(result.flat_map(row => items_of(row)), items)
   claim every row in result { not row.is_empty() }
-
-  claim every row in result {
-    every a in row {
-      every b in row {
-        straight_y(a.item, tilt) - straight_y(b.item, tilt) <= in_steps(tolerance)
-      }
-    }
-  }
-
+  claim every row in result { fits_tolerance(row, tolerance, tilt) }
   claim every row in result { row.size <= capacity or is_level(row, tilt) }
 
-  // A row's centers are all above those of the rows after it, so equal centers share a row.
-  claim every lower in 0..result.size {
-    every upper in 0..lower {
-      every a in result[upper] {
-        every b in result[lower] { straight_y(a.item, tilt) < straight_y(b.item, tilt) }
-      }
-    }
-  }
-
+  // This order is strict, so level centers share a row.
+  claim read_top_to_bottom(result, tilt)
   claim every row in result { reads_left_to_right(row, tilt) }
   claim every row in result { breaks_ties(row, tilt) }
-
   claim every number, row in result {
     every entry in row {
-      entry.straddles_rows == any other in 0..result.size {
-        other != number
-          and result[other].any(
-            b => reaches_past(entry.item.y, straight_y(b.item, tilt) - straight_y(entry.item, tilt))
-          )
-      }
+      entry.straddles_rows == reaches_another_row(entry, number, result, tilt)
     }
   }
 
@@ -112,16 +91,10 @@ pub fn rows<T: Ordered + Copy>(
   claim every number, row in result { is_stable(row, items, axis, number, tilt) }
 
   row_bands = settle(centers_y(items, tilt), tolerance, capacity)
-  var members = List.filled(row_bands.count, List<Item<T>>())
-  for at, item in items {
-    invariant every number, row in members {
-      identical(row, in_band(items[..at], row_bands, number, tilt))
-    }
-
-    members[row_bands.index_of(item.center_y(tilt))].push(item)
-  }
-
+  members = group_by_row(items, row_bands, tilt)
   found = List.filled_by(members.size, at => read_across(members[at], row_bands, at, tilt))
+
+  // Each row is the items of one band, so the claims follow from what's known of bands.
   prove every number, row in found { is_row(row, items, row_bands, number, tilt) }
   proof none_is_lost(found, items, row_bands, tilt)
   proof rows_follow_bands(found, items, row_bands, tilt)
@@ -173,8 +146,10 @@ pub fn grid<T: Ordered + Copy>(
 
   column_bands = settle(centers_x(items, tilt), column_tolerance)
   found = rows(items, row_tolerance, tilt, capacity)
-  proof entries_are_items(found, items)
   gridded = found.map(row => add_columns(row, column_bands, tilt))
+
+  // Each entry's column is its item's band, so the claims follow from what's known of bands.
+  proof entries_are_items(found, items)
   prove every row in gridded { has_columns(row, items, column_bands, tilt) } by {
     prove any plain_row in found { has_same_items(row, plain_row) }
   }

@@ -143,25 +143,13 @@ proof fn rows_fit<T: Ordered + Copy>(
     }
   }
 
-  claim every row in found {
-    every a in row {
-      every b in row {
-        straight_y(a.item, tilt) - straight_y(b.item, tilt) <= in_steps(tolerance)
-      }
-    }
-  }
+  claim every row in found { fits_tolerance(row, tolerance, tilt) }
 }
 
 proof fn rows_descend<T: Ordered + Copy>(found: [List<RowEntry<T>>], axis: Bands, tilt: Tilt) {
   require follow_bands(found, axis, tilt)
 
-  claim every lower in 0..found.size {
-    every upper in 0..lower {
-      every a in found[upper] {
-        every b in found[lower] { straight_y(a.item, tilt) < straight_y(b.item, tilt) }
-      }
-    }
-  }
+  claim read_top_to_bottom(found, tilt)
 }
 
 proof fn ties_are_broken<T: Ordered + Copy>(
@@ -229,12 +217,7 @@ proof fn flags_are_exact<T: Ordered + Copy>(
 
   claim every number, row in found {
     every entry in row {
-      entry.straddles_rows == any other in 0..found.size {
-        other != number
-          and found[other].any(
-            b => reaches_past(entry.item.y, straight_y(b.item, tilt) - straight_y(entry.item, tilt))
-          )
-      }
+      entry.straddles_rows == reaches_another_row(entry, number, found, tilt)
     }
   } by {
     straddling_is_exact(entry.item.center_y(tilt), entry.item.y, centers_y(items, tilt), axis)
