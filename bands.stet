@@ -1,6 +1,7 @@
 // Settles the centers along one axis into numbered bands. Rows and columns are both made this way.
 
-part proofs/bands
+part proofs/bands/borders, proofs/bands/ends, proofs/bands/moves, proofs/bands/groups
+part proofs/bands/capacity, proofs/bands/counting
 
 import ./gaps { Allowance, Distance }
 
