@@ -53,6 +53,13 @@ pub fn Bands.new(centers: [Position], allowance: Allowance) -> Bands {
   borders = find_borders(offsets, allowance)
   end = Distance(sorted[sorted.size - 1] - origin)
   bands = Bands { origin, borders, end, count: borders.size + 1 }
+  prove identical(offsets, offsets_from(origin, sorted))
+  prove every a in sorted {
+    every b in sorted {
+      if bands.index_of(a) == bands.index_of(b) { a - b <= allowance.spread }
+    }
+  }
+
   prove bands.has_borders_between(centers)
   prove every band in 0..bands.count {
     any center in centers { bands.index_of(center) == band }
@@ -64,7 +71,7 @@ pub fn Bands.new(centers: [Position], allowance: Allowance) -> Bands {
   prove every band in 0..bands.count {
     bands.size_of(band, centers) <= allowance.capacity or bands.is_level(band, centers)
   } by {
-    borders_end_long_runs(bands, sorted, offsets, allowance)
+    borders_end_long_runs(bands, sorted, allowance)
     band_keeps_capacity(bands, sorted, allowance.capacity, band)
     fullness_ignores_order(bands, centers, sorted, band)
   }
@@ -227,13 +234,23 @@ pub fn Bands.is_overrun(self, band: Size, from: i128, to: i128) -> Bool {
     or (band < @borders.size and to > @origin + @borders[band].after)
 }
 
+// How far each center is from the origin.
+spec fn offsets_from(origin: Position, centers: [Position]) -> List<Distance> {
+  require every center in centers { origin <= center }
+
+  claim result.size == centers.size
+    and every at, center in centers { center == origin + result[at] }
+
+  centers.map(center => Distance(center - origin))
+}
+
 // Neighboring centers are in different bands exactly where `choose_cuts` cuts between them.
 pub proof fn split_at_cuts(centers: [Position], allowance: Allowance, gap: Size) {
   require gap + 1 < centers.size
 
   spec bands = Bands.new(centers, allowance)
   spec sorted = centers.sorted()
-  spec offsets = sorted.map(center => Distance(center - sorted[0]))
+  spec offsets = offsets_from(sorted[0], sorted)
   spec cuts = gaps.choose_cuts(offsets, allowance)
 
   claim cuts[gap] == (bands.index_of(sorted[gap]) != bands.index_of(sorted[gap + 1]))

@@ -2,10 +2,6 @@
 
 part of bands
 
-spec fn are_offsets(offsets: [Distance], sorted: [Position], origin: Int) -> Bool {
-  offsets.size == sorted.size and every at, center in sorted { center == origin + offsets[at] }
-}
-
 // True if sorted centers that are in one band, with too many from one to the other, are equal.
 spec fn long_runs_are_level(bands: Bands, sorted: [Position], capacity: Int) -> Bool {
   every last in 0..sorted.size {
@@ -17,14 +13,9 @@ spec fn long_runs_are_level(bands: Bands, sorted: [Position], capacity: Int) -> 
   }
 }
 
-proof fn borders_end_long_runs(
-  bands: Bands,
-  sorted: [Position],
-  offsets: [Distance],
-  allowance: Allowance,
-) {
-  require are_offsets(offsets, sorted, bands.origin)
-  require divide_overflows(bands.borders, offsets, allowance)
+proof fn borders_end_long_runs(bands: Bands, sorted: [Position], allowance: Allowance) {
+  require sorted.is_sorted(), sorted.first() == bands.origin
+  require divide_overflows(bands.borders, offsets_from(bands.origin, sorted), allowance)
 
   claim long_runs_are_level(bands, sorted, allowance.capacity)
 }
@@ -63,27 +54,22 @@ pub proof fn ignores_ample_capacity(centers: [Position], allowance: Allowance) {
 
   if centers.size > 0 {
     sorted = centers.sorted()
-    offsets = sorted.map(center => Distance(center - sorted[0]))
+    offsets = offsets_from(sorted[0], sorted)
     prove identical(bands.borders, find_borders(offsets, uncapped))
     prove identical(Bands.new(centers, allowance).borders, find_borders(offsets, allowance))
     cuts = gaps.choose_cuts(offsets, uncapped)
     prove every band in 0..=bands.borders.size { bands.size_of(band, sorted) <= allowance.capacity }
 
-    small_bands_leave_room(bands, sorted, offsets, cuts, allowance.capacity)
+    small_bands_leave_room(bands, sorted, cuts, allowance.capacity)
     gaps.cuts_ignore_ample_capacity(offsets, cuts, allowance)
     gaps.cuts_are_unique(offsets, allowance, cuts, gaps.choose_cuts(offsets, allowance))
   }
 }
 
-proof fn small_bands_leave_room(
-  bands: Bands,
-  sorted: [Position],
-  offsets: [Distance],
-  cuts: [Bool],
-  capacity: Int,
-) {
-  require offsets.is_sorted(), are_offsets(offsets, sorted, bands.origin)
-  require cuts.size == offsets.size - 1, match_cuts(bands.borders, offsets, cuts)
+proof fn small_bands_leave_room(bands: Bands, sorted: [Position], cuts: [Bool], capacity: Int) {
+  require sorted.is_sorted(), sorted.first() == bands.origin
+  require cuts.size == sorted.size - 1
+  require match_cuts(bands.borders, offsets_from(bands.origin, sorted), cuts)
   require every band in 0..=bands.borders.size { bands.size_of(band, sorted) <= capacity }
 
   claim gaps.leave_room(cuts, capacity)
@@ -93,20 +79,20 @@ proof fn small_bands_leave_room(
       if (every gap in first..last { not cuts[gap] }) { last - first < capacity }
     }
   } by {
-    uncut_stretch_is_counted(bands, sorted, offsets, cuts, first, last)
+    uncut_stretch_is_counted(bands, sorted, cuts, first, last)
   }
 }
 
 proof fn uncut_stretch_is_counted(
   bands: Bands,
   sorted: [Position],
-  offsets: [Distance],
   cuts: [Bool],
   first: Int,
   last: Int,
 ) {
-  require offsets.is_sorted(), are_offsets(offsets, sorted, bands.origin)
-  require cuts.size == offsets.size - 1, match_cuts(bands.borders, offsets, cuts)
+  require sorted.is_sorted(), sorted.first() == bands.origin
+  require cuts.size == sorted.size - 1
+  require match_cuts(bands.borders, offsets_from(bands.origin, sorted), cuts)
   require 0 <= first <= last < sorted.size, every gap in first..last { not cuts[gap] }
 
   claim bands.size_of(bands.index_of(sorted[first]), sorted) > last - first

@@ -32,16 +32,11 @@ pub proof fn keeps_group(
   bands = Bands.new(centers, allowance)
   sorted = centers.sorted()
   origin = sorted[0]
-  offsets = sorted.map(center => Distance(center - origin))
+  offsets = offsets_from(origin, sorted)
   prove bands.origin == origin and identical(bands.borders, find_borders(offsets, allowance))
   prove every border in bands.borders { is_deserved(border, offsets, allowance) }
   prove count_within(offsets, low - origin, high - origin) <= allowance.capacity
-  prove every offset in offsets {
-    low <= offset + origin <= high
-      or offset + origin < low - margin
-      or offset + origin > high + margin
-  }
-
+  offsets_stand_apart(sorted, origin, low, high, margin)
   if bands.index_of(a) < bands.index_of(b) {
     border = bands.borders[bands.index_of(a)]
 
@@ -52,6 +47,22 @@ pub proof fn keeps_group(
     } by {
       spares_group(offsets, allowance, low - origin, high - origin, margin, gap)
     }
+  }
+}
+
+proof fn offsets_stand_apart(
+  centers: [Position],
+  origin: Position,
+  low: Int,
+  high: Int,
+  margin: Int,
+) {
+  require every center in centers { origin <= center }, stands_apart(centers, low, high, margin)
+
+  claim every offset in offsets_from(origin, centers) {
+    low <= offset + origin <= high
+      or offset + origin < low - margin
+      or offset + origin > high + margin
   }
 }
 

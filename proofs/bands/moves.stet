@@ -28,14 +28,21 @@ pub proof fn follows_shift(
   claim Bands.new(centers, allowance).is_shifted_to(Bands.new(moved, allowance), shift)
 
   sorting_follows_shift(centers, moved, shift)
-  sorted = centers.sorted()
-  sorted_moved = moved.sorted()
-  prove identical(
-    sorted_moved.map(center => Distance(center - sorted_moved[0])),
-    sorted.map(center => Distance(center - sorted[0])),
-  )
-  prove identical(Bands.new(moved, allowance).borders, Bands.new(centers, allowance).borders)
+
+  // With this lemma's steps written out here, an importer's proof got stuck.
+  borders_follow_offsets(centers, moved, allowance)
   prove Bands.new(moved, allowance).origin == Bands.new(centers, allowance).origin + shift
+}
+
+proof fn borders_follow_offsets(centers: [Position], moved: [Position], allowance: Allowance) {
+  require 0 < centers.size <= Size.max_items(), moved.size == centers.size
+
+  spec sorted = centers.sorted()
+  spec sorted_moved = moved.sorted()
+
+  require identical(offsets_from(sorted_moved[0], sorted_moved), offsets_from(sorted[0], sorted))
+
+  claim identical(Bands.new(moved, allowance).borders, Bands.new(centers, allowance).borders)
 }
 
 proof fn sorting_follows_shift(centers: [Position], moved: [Position], shift: i128) {
