@@ -9,7 +9,8 @@ pub type TiltLimit = Int where 0 <= it <= 200
 // Returns the tilt within the limit that gives the fewest rows. A tie goes to the one whose rows'
 // spreads add up to the least, then to the one nearest 0, and then to the positive one.
 //
-// This is a guess, and can be wrong where few lines have more than one item, as in a plain list.
+// This is a guess. A false tilt can give fewer rows than the real one, even on a bill where nearly
+// every line has two items. README.md says how to guard against that.
 pub fn find_tilt<T>(items: [Item<T>], tolerance: Tolerance, limit: TiltLimit) -> Tilt {
   claim never panics
   claim terminates
