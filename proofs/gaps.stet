@@ -101,10 +101,11 @@ proof fn cut_is_needed(
 
   claim are_needed(offsets, cuts, allowance)
 
-  // The earlier cuts are still needed, since no need depends on a later cut.
+  // The earlier cuts are still needed.
   prove every gap, is_cut in cuts {
     if is_cut { needs_cut(offsets, cuts, allowance, gap) }
   } by {
+    // No need depends on a later cut.
     need_ignores_later_cuts(offsets, before, cuts, allowance, gap)
   }
 }

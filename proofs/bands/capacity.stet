@@ -56,9 +56,7 @@ pub proof fn ignores_ample_capacity(centers: [Position], allowance: Allowance) {
     sorted = centers.sorted()
     offsets = offsets_from(sorted[0], sorted)
     prove identical(bands.borders, find_borders(offsets, uncapped))
-    prove identical(Bands.new(centers, allowance).borders, find_borders(offsets, allowance))
     cuts = gaps.choose_cuts(offsets, uncapped)
-    prove every band in 0..=bands.borders.size { bands.size_of(band, sorted) <= allowance.capacity }
 
     small_bands_leave_room(bands, sorted, cuts, allowance.capacity)
     gaps.cuts_ignore_ample_capacity(offsets, cuts, allowance)

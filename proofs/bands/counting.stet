@@ -15,9 +15,4 @@ proof fn count_is_within_span<T: Exact>(values: [T], first: Int, last: Int, pass
   }
 
   claim values.count(passes) <= last - first + 1
-
-  prove identical(values, values[..first] + values[first..last + 1] + values[last + 1..])
-
-  count_join(values[..first], values[first..last + 1], passes)
-  count_join(values[..first] + values[first..last + 1], values[last + 1..], passes)
 }

@@ -34,7 +34,6 @@ pub proof fn keeps_group(
   origin = sorted[0]
   offsets = offsets_from(origin, sorted)
   prove bands.origin == origin and identical(bands.borders, find_borders(offsets, allowance))
-  prove every border in bands.borders { is_deserved(border, offsets, allowance) }
   prove count_within(offsets, low - origin, high - origin) <= allowance.capacity
   offsets_stand_apart(sorted, origin, low, high, margin)
   if bands.index_of(a) < bands.index_of(b) {

@@ -31,7 +31,6 @@ pub proof fn follows_shift(
 
   // With this lemma's steps written out here, an importer's proof got stuck.
   borders_follow_offsets(centers, moved, allowance)
-  prove Bands.new(moved, allowance).origin == Bands.new(centers, allowance).origin + shift
 }
 
 proof fn borders_follow_offsets(centers: [Position], moved: [Position], allowance: Allowance) {
