@@ -1,4 +1,4 @@
-// A program that cites each public law, which test/importer.sh proves in a new project.
+// A program that cites each public law, which slow/importer.sh proves in a new project.
 
 must not panic
 

@@ -10,7 +10,7 @@ trap 'rm -rf "$project"' EXIT
 stet new "$project/reader" tool empty
 cd "$project/reader"
 stet add "$package" local/ragged
-cp "$package/test/importer/main.stet" src/main.stet
+cp "$package/slow/importer/main.stet" src/main.stet
 
 laws=$(sed -n 's/^pub proof fn \([a-z_]*\).*/\1/p' "$package"/laws/*.stet)
 for law in $laws; do
